@@ -1,0 +1,20 @@
+# Notes
+
+## Open questions about the spec
+- **Does a span include its end?** Taken as no, as with text offsets and bookings: 9 to 11 and 11 to 12 don't clash unless there's a gap.
+- **May a "whole number" be negative?** Taken as yes, since a required item can be a cost.
+- **What's the loss of an item that clashes with a required one?** Solving again would fail, and no value would make it win, so its loss is `none`.
+- **Is "how much more it would need to be worth" to tie, or to win?** Taken as to tie, which makes it the same number as the loss. One more wins outright.
+- **What does "reported together" mean?** Taken both ways: one failure names every required item that clashes, and within it those that clash share a group.
+
+## Rules that must always hold
+1. No two picks clash, counting the gap, and they come in time order.
+2. Every required item is picked.
+3. The total is what the picks are worth, and no clash-free set with the required items is worth more.
+4. Every item that isn't picked is rejected once, with exactly the picks that are in its way.
+5. A rejected item's loss is what solving again with it required would show.
+6. Required items that clash are all reported in one failure, and no other item is blamed.
+7. Sound input is never refused, and no input causes a panic or an overflow.
+
+## Other rules
+- If the input has several faults, a negative gap is reported first, then the first span that ends before it starts, and then required items that clash.
