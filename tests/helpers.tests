@@ -1,0 +1,3 @@
+import bestspans { Item }
+
+pub fn span(start: Int, end: Int, value: Int) -> Item { Item { start, end, value } }
