@@ -6,16 +6,26 @@
 // A sum of values. It's wide enough that no list of items can overflow it.
 pub type Total = i128
 
+// A stop is barred if taking it would jump over a required one.
+pub type Freedom = optional | required | barred
+
 pub data Stop {
   value: Int,
   next: Size,  // Where a route lands after it takes this stop.
+  freedom: Freedom,
 }
 
 // Returns the most that a route can gain from each position to the end, including the end itself.
 pub fn best_ahead(stops: [Stop]) -> List<Total> {
   var ahead = List<Total>.filled(stops.size + 1, 0)
   for at, stop in reverse stops {
-    ahead[at] = max(stop.value + ahead[stop.next], ahead[at + 1])
+    taking = stop.value + ahead[stop.next]
+    skipping = ahead[at + 1]
+    ahead[at] = match stop.freedom {
+      :optional => max(taking, skipping)
+      :required => taking
+      :barred => skipping
+    }
   }
 
   ahead
@@ -26,7 +36,7 @@ pub fn best_route(stops: [Stop], ahead: [Total]) -> List<Size> {
   var route = List<Size>(), at: Size = 0
   while at < stops.size {
     stop = stops[at]
-    if ahead[at] == stop.value + ahead[stop.next] {
+    if stop.freedom is not :barred and ahead[at] == stop.value + ahead[stop.next] {
       route.push(at)
       at = stop.next
     } else {

@@ -1,7 +1,7 @@
 // Items, and how they stand to one another in time.
 
 // Something that wants the positions from `start` up to, but not including, `end`.
-pub data Item { start: Int, end: Int, value: Int }
+pub data Item { start: Int, end: Int, value: Int, is_required: Bool = false }
 
 // Whether `first` ends at least `gap` before `second` starts. Two items clash if neither one
 // precedes the other.
