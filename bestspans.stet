@@ -1,4 +1,5 @@
-// Chooses the most valuable set of spans that don't clash.
+// Chooses the most valuable set of spans that don't clash, and says what insisting on each of the
+// others would cost. It takes O(n log n) time and O(n) memory.
 //
 // Results name an item by its index in the list that was passed in.
 
@@ -18,7 +19,25 @@ pub type Total = routes.Total
 pub data Choice {
   picks: List<Size>,  // The chosen items, in time order.
   total: Total,
+  rejected: List<Rejection>,  // All the other items, in the order that they were listed.
 }
+
+// An item that wasn't picked, and why.
+pub type Rejection {
+  pub readonly item: Size,
+
+  // How far the total would fall if the item were required. With that much more value it would tie,
+  // and with any more it would win. This is none if the item clashes with a required one.
+  pub readonly loss: Total?,
+
+  // The blockers are a range of one shared list, since a list for each could take quadratic memory.
+  picks: Frozen<List<Size>>,
+  blockers_from: Size,
+  blockers_to: Size,
+} where blockers_from <= blockers_to <= picks.size
+
+// Returns the picks that clash with the item, in time order.
+pub fn Rejection.blockers(self) -> [Size] { @picks[@blockers_from..@blockers_to] }
 
 // `required_clash` has every required item that clashes with another. Those that clash, directly or
 // through others, share a group. The groups, and the items in each, are in time order.
@@ -51,7 +70,10 @@ pub fn choose(items: [Item], gap: Int = 0) -> Choice fails Problem {
 
   stops = stops_for(items, order, gap)
   ahead = routes.best_ahead(stops)
-  Choice { picks: routes.best_route(stops, ahead).map(at => order[at]), total: ahead[0] }
+  picks = routes.best_route(stops, ahead).map(at => order[at])
+  total = ahead[0]
+  losses = losses_by_item(order, routes.best_through(stops, ahead), total)
+  Choice { picks, total, rejected: rejections(items, picks, losses, gap) }
 }
 
 fn stops_for(items: [Item], order: [Size], gap: Int) -> List<Stop> {
@@ -74,4 +96,31 @@ fn stops_for(items: [Item], order: [Size], gap: Int) -> List<Stop> {
 
   stops.reverse()
   stops
+}
+
+fn losses_by_item(order: [Size], through: [Total?], total: Total) -> List<Total?> {
+  var losses = List<Total?>.filled(order.size, none)
+  for at, index in order { losses[index] = through[at].map(best => total - best) }
+  losses
+}
+
+fn rejections(items: [Item], picks: [Size], losses: [Total?], gap: Int) -> List<Rejection> {
+  var is_picked = List.filled(items.size, false)
+  for pick in picks { is_picked[pick] = true }
+
+  shared_picks = Frozen.of(copy picks)
+  var rejected = List<Rejection>()
+  for index, item in items {
+    if is_picked[index] { continue }
+    (blockers_from, blockers_to) = timeline.clashing_range(items, picks, item, gap)
+    rejected.push(Rejection {
+      item: index,
+      loss: losses[index],
+      picks: shared_picks,
+      blockers_from,
+      blockers_to,
+    })
+  }
+
+  rejected
 }

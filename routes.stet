@@ -46,3 +46,32 @@ pub fn best_route(stops: [Stop], ahead: [Total]) -> List<Size> {
 
   route
 }
+
+// Returns, for each stop, the worth of the best route that takes it, or none if no route does.
+pub fn best_through(stops: [Stop], ahead: [Total]) -> List<Total?> {
+  behind = best_behind(stops)
+  List.filled_by(stops.size, at => {
+    stop = stops[at]
+    if stop.freedom is not :barred and behind[at] is some(gained) {
+      some(gained + stop.value + ahead[stop.next])
+    } else {
+      none
+    }
+  })
+}
+
+// Returns the most that a route can have gained when it lands on each position. That's none for a
+// position that a required stop jumps over.
+fn best_behind(stops: [Stop]) -> List<Total?> {
+  var behind = List<Total?>.filled(stops.size + 1, none)
+  behind[0] = 0
+  for at, stop in stops {
+    gained = behind[at] else continue
+    if stop.freedom is not :required { raise(edit behind[at + 1], gained) }
+    if stop.freedom is not :barred { raise(edit behind[stop.next], gained + stop.value) }
+  }
+
+  behind
+}
+
+fn raise(edit best: Total?, gained: Total) { best = max(best else gained, gained) }

@@ -17,3 +17,11 @@ pub fn time_order(items: [Item]) -> List<Size> {
   order.sort_by(index => (items[index].start, items[index].end))
   order
 }
+
+// Returns the range of `picks` that clash with `item`. The picks are clash-free and in time order,
+// so those that clash with any one item are next to each other.
+pub fn clashing_range(items: [Item], picks: [Size], item: Item, gap: Int) -> (Size, Size) {
+  from = picks.partition_point(pick => precedes(items[pick], item, gap))
+  count = picks[from..].partition_point(pick => not precedes(item, items[pick], gap))
+  (from, from + count)
+}
