@@ -1,0 +1,130 @@
+// Compares the package with a model that tries every subset.
+import bestspans { Item, choose }
+import random
+
+// Two items clash if each starts before the other's turnaround is over.
+fn clash(a: Item, b: Item, gap: Int) -> Bool {
+  a.start < i128(b.end) + gap and b.start < i128(a.end) + gap
+}
+
+fn in_time_order(items: [Item]) -> List<Size> {
+  List<Size>.filled_by(items.size, i => i).sorted_by(i => (items[i].start, items[i].end, i))
+}
+
+// Every clash-free set that has the required items. Of two sets, the one with the earliest item
+// that they don't share comes first.
+fn allowed_sets(items: [Item], gap: Int) -> List<List<Size>> {
+  var sets: List<List<Size>> = [[]]
+  for index in in_time_order(items) {
+    var grown = List<List<Size>>()
+    for set in sets {
+      if not set.any(other => clash(items[index], items[other], gap)) { grown.push(set + [index]) }
+      if not items[index].is_required { grown.push(set) }
+    }
+
+    sets = grown
+  }
+
+  sets
+}
+
+fn worth(items: [Item], set: [Size]) -> i128 { set.sum(index => i128(items[index].value)) }
+
+// Gives each required item a label, and merges the labels of every two that clash.
+fn clashing_groups(items: [Item], gap: Int) -> List<List<Size>> {
+  required = in_time_order(items).filter(index => items[index].is_required)
+  var labels = List.filled_by(items.size, index => index)
+  for a in required {
+    for b in required.filter(b => clash(items[a], items[b], gap)) {
+      labels = labels.map(label => if label == labels[b] { labels[a] } else { label })
+    }
+  }
+
+  required.group_by(index => labels[index]).values().filter(group => group.size > 1)
+}
+
+fn check_against_model(items: [Item], gap: Int) {
+  sets = allowed_sets(items, gap)
+  best = sets.map(set => worth(items, set)).max() else {
+    expect choose(items, gap) fails :required_clash(groups)
+      and groups == clashing_groups(items, gap)
+    return
+  }
+
+  choice = choose(items, gap)
+  expect choice.total == best
+  expect sets.first_where(set => worth(items, set) == best) == choice.picks
+
+  others = in_time_order(items).sorted().filter(index => not choice.picks.has(index))
+  expect choice.rejected.map(rejection => rejection.item) == others
+  for rejection in choice.rejected {
+    index = rejection.item
+    expect rejection.blockers()
+      == choice.picks.filter(pick => clash(items[pick], items[index], gap))
+    best_with = sets.filter(set => set.has(index)).map(set => worth(items, set)).max()
+    expect rejection.loss == best_with.map(total => best - total)
+  }
+}
+
+// Short spans on a short line, so that ties, touches and empty spans are common.
+fn crowded_items(seed: u64, count: Size, required_one_in: u32) -> List<Item> {
+  var rng = random.new(seed)
+  List.filled_by(count, _ => {
+    start = rng.below(2 * count) - count
+    Item {
+      start,
+      end: start + rng.below(7),
+      value: rng.below(9) - 2,
+      is_required: rng.below(required_one_in) == 0,
+    }
+  })
+}
+
+test "it agrees with the model on crowded items" {
+  for seed in 0..3000 {
+    items = crowded_items(u64(seed), seed % 11, if seed % 4 == 0 { 2 } else { 8 })
+    check_against_model(items, gap: seed % 3)
+  }
+}
+
+test "it agrees with the model on numbers of any size" (drawn: List<Item>, gap: Int) {
+  items = drawn.first_items(8)
+    .map(item => Item { ..item, start: min(item.start, item.end), end: max(item.start, item.end) })
+  if gap < 0 {
+    expect choose(items, gap) fails :negative_gap
+  } else {
+    check_against_model(items, gap)
+  }
+}
+
+test "solving again with a rejected item required shows its loss" {
+  gap = each(0, 2)
+  var items = crowded_items(u64(each(0..4)), 120, 1_000_000)
+  items[0].is_required = true
+  choice = choose(items, gap)
+  for rejection in choice.rejected {
+    var insisting = copy items
+    insisting[rejection.item].is_required = true
+    if rejection.loss is some(loss) {
+      expect choose(insisting, gap).total == choice.total - loss
+    } else {
+      expect choose(insisting, gap) fails :required_clash(_)
+    }
+  }
+}
+
+test "a loser ties once its value rises by its loss, and wins with one more" {
+  items = crowded_items(u64(each(0..4)), 120, 1_000_000)
+  choice = choose(items, gap: 1)
+  for rejection in choice.rejected {
+    var raised = copy items
+    raised[rejection.item].value += Int(rejection.loss else panic("nothing is required"))
+    tied = choose(raised, gap: 1)
+    expect tied.total == choice.total
+    expect tied.rejected.all(other => other.item != rejection.item or other.loss == 0)
+
+    raised[rejection.item].value += 1
+    won = choose(raised, gap: 1)
+    expect won.picks.has(rejection.item) and won.total == choice.total + 1
+  }
+}
