@@ -1,0 +1,53 @@
+// Runs a million items at a time, in shapes that would take hours if any step were quadratic.
+import bestspans { Item, choose }
+import random
+
+const count = 1_000_000
+
+fn verify(is_right: Bool, what: Str) {
+  if not is_right { panic("wrong: {what}") }
+}
+
+// Half the items are short picks, and each of the others is blocked by all of them.
+fn every_pick_blocks_every_loser() {
+  half = count / 2
+  choice = choose(List.filled_by(count, i => {
+    if i < half {
+      Item { start: i, end: i + 1, value: 1 }
+    } else {
+      Item { start: 0, end: half, value: 7 }
+    }
+  }))
+
+  verify(choice.total == half and choice.rejected.size == half, "the short items win")
+  verify(choice.rejected.all(each => each.blockers().size == half), "the blockers")
+  verify(choice.rejected.all(each => each.loss == i128(half - 7)), "the losses")
+}
+
+fn all_are_required_and_clash() {
+  _ = choose(List.filled(count, Item { start: 0, end: 1, value: 1, is_required: true })) catch e {
+    verify(e is :required_clash([group]) and group.size == count, "one group has them all")
+    return
+  }
+
+  panic("the clash wasn't reported")
+}
+
+fn scattered_items_are_solved_again() {
+  var rng = random.new(1)
+  var items = List.filled_by(count, _ => {
+    start = rng.below(10 * count)
+    Item { start, end: start + rng.below(200), value: rng.below(1000) }
+  })
+
+  choice = choose(items, gap: 3)
+  loser = choice.rejected[choice.rejected.size / 2]
+  items[loser.item].is_required = true
+  verify(loser.loss == choice.total - choose(items, gap: 3).total, "the loss")
+}
+
+fn main() {
+  every_pick_blocks_every_loser()
+  all_are_required_and_clash()
+  scattered_items_are_solved_again()
+}
