@@ -19,7 +19,7 @@ pub type Total = routes.Total
 pub data Choice {
   picks: List<Size>,  // The chosen items, in time order.
   total: Total,
-  rejected: List<Rejection>,  // All the other items, in the order that they were listed.
+  rejected: List<Rejection>,  // All the other items, in time order.
 }
 
 // An item that wasn't picked, and why.
@@ -68,20 +68,19 @@ pub fn choose(items: [Item], gap: Int = 0) -> Choice fails Problem {
   groups = clashes.groups(items, order.filter(index => items[index].is_required), gap)
   if not groups.is_empty() { fail :required_clash(groups) }
 
-  stops = stops_for(items, order, gap)
+  // The binary searches are many times faster on a sorted copy than they are through the indexes.
+  sorted = order.map(index => items[index])
+  stops = stops_for(sorted, gap)
   ahead = routes.best_ahead(stops)
   picks = routes.best_route(stops, ahead).map(at => order[at])
-  total = ahead[0]
-  losses = losses_by_item(order, routes.best_through(stops, ahead), total)
-  Choice { picks, total, rejected: rejections(items, picks, losses, gap) }
+  losses = routes.losses(stops, ahead)
+  Choice { picks, total: ahead[0], rejected: rejections(items, order, picks, losses, gap) }
 }
 
-fn stops_for(items: [Item], order: [Size], gap: Int) -> List<Stop> {
-  var stops = List<Stop>(), next_required = order.size
-  for at, index in reverse order {
-    item = items[index]
-    clashing = order[at + 1..].partition_point(later => not precedes(item, items[later], gap))
-    next = at + 1 + clashing
+fn stops_for(sorted: [Item], gap: Int) -> List<Stop> {
+  var stops = List<Stop>(), next_required = sorted.size
+  for at, item in reverse sorted {
+    next = at + 1 + sorted[at + 1..].partition_point(later => not precedes(item, later, gap))
     freedom: Freedom = if item.is_required {
       :required
     } else if next_required < next {
@@ -98,24 +97,26 @@ fn stops_for(items: [Item], order: [Size], gap: Int) -> List<Stop> {
   stops
 }
 
-fn losses_by_item(order: [Size], through: [Total?], total: Total) -> List<Total?> {
-  var losses = List<Total?>.filled(order.size, none)
-  for at, index in order { losses[index] = through[at].map(best => total - best) }
-  losses
-}
-
-fn rejections(items: [Item], picks: [Size], losses: [Total?], gap: Int) -> List<Rejection> {
+// `losses` has an entry for each position in `order`.
+fn rejections(
+  items: [Item],
+  order: [Size],
+  picks: [Size],
+  losses: [Total?],
+  gap: Int,
+) -> List<Rejection> {
   var is_picked = List.filled(items.size, false)
   for pick in picks { is_picked[pick] = true }
 
+  picked = picks.map(pick => items[pick])
   shared_picks = Frozen.of(copy picks)
   var rejected = List<Rejection>()
-  for index, item in items {
+  for at, index in order {
     if is_picked[index] { continue }
-    (blockers_from, blockers_to) = timeline.clashing_range(items, picks, item, gap)
+    (blockers_from, blockers_to) = timeline.clashing_range(picked, items[index], gap)
     rejected.push(Rejection {
       item: index,
-      loss: losses[index],
+      loss: losses[at],
       picks: shared_picks,
       blockers_from,
       blockers_to,

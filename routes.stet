@@ -47,13 +47,14 @@ pub fn best_route(stops: [Stop], ahead: [Total]) -> List<Size> {
   route
 }
 
-// Returns, for each stop, the worth of the best route that takes it, or none if no route does.
-pub fn best_through(stops: [Stop], ahead: [Total]) -> List<Total?> {
+// Returns, for each stop, how far the best route that takes it falls short of the best of all, or
+// none if no route takes it.
+pub fn losses(stops: [Stop], ahead: [Total]) -> List<Total?> {
   behind = best_behind(stops)
   List.filled_by(stops.size, at => {
     stop = stops[at]
     if stop.freedom is not :barred and behind[at] is some(gained) {
-      some(gained + stop.value + ahead[stop.next])
+      some(ahead[0] - (gained + stop.value + ahead[stop.next]))
     } else {
       none
     }

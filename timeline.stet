@@ -20,8 +20,8 @@ pub fn time_order(items: [Item]) -> List<Size> {
 
 // Returns the range of `picks` that clash with `item`. The picks are clash-free and in time order,
 // so those that clash with any one item are next to each other.
-pub fn clashing_range(items: [Item], picks: [Size], item: Item, gap: Int) -> (Size, Size) {
-  from = picks.partition_point(pick => precedes(items[pick], item, gap))
-  count = picks[from..].partition_point(pick => not precedes(item, items[pick], gap))
+pub fn clashing_range(picks: [Item], item: Item, gap: Int) -> (Size, Size) {
+  from = picks.partition_point(pick => precedes(pick, item, gap))
+  count = picks[from..].partition_point(pick => not precedes(item, pick, gap))
   (from, from + count)
 }

@@ -55,7 +55,7 @@ fn check_against_model(items: [Item], gap: Int) {
   expect choice.total == best
   expect sets.first_where(set => worth(items, set) == best) == choice.picks
 
-  others = in_time_order(items).sorted().filter(index => not choice.picks.has(index))
+  others = in_time_order(items).filter(index => not choice.picks.has(index))
   expect choice.rejected.map(rejection => rejection.item) == others
   for rejection in choice.rejected {
     index = rejection.item
