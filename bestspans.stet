@@ -5,9 +5,9 @@
 
 pub module
 
-import ./clashes
+import ./clashes { is_clash_report, required_clash }
 import ./routes { Freedom, Stop }
-import ./timeline { precedes }
+import ./timeline { is_sound, precedes }
 
 // A span from `start` up to, but not including, `end`, and its `value`. Set `is_required` if it
 // must be picked.
@@ -59,13 +59,21 @@ Problem is Shown {
 // Returns the most valuable set that has all the required items, and in which each item ends at
 // least `gap` before the next starts.
 pub fn choose(items: [Item], gap: Int = 0) -> Choice fails Problem {
+  claim succeeds == is_solvable(items, gap)
+  claim (fails :negative_gap) == (gap < 0)
+  claim if fails :ends_before_start(index) {
+    index < items.size and items[index].end < items[index].start
+  }
+
+  claim if fails :required_clash(report) { is_clash_report(items, gap, report) }
+
   if gap < 0 { fail :negative_gap }
   if items.find_where(item => item.end < item.start) is some(index) {
     fail :ends_before_start(index)
   }
 
   order = timeline.time_order(items)
-  groups = clashes.groups(items, order.filter(index => items[index].is_required), gap)
+  groups = clashes.groups(items, order, gap)
   if not groups.is_empty() { fail :required_clash(groups) }
 
   // The binary searches are many times faster on a sorted copy than they are through the indexes.
@@ -124,4 +132,12 @@ fn rejections(
   }
 
   rejected
+}
+
+// The claims above are written in terms of these definitions.
+
+pub spec fn is_solvable(items: [Item], gap: Int) -> Bool {
+  is_sound(items, gap) and every a in 0..items.size {
+    every b in 0..items.size { not required_clash(items, gap, a, b) }
+  }
 }

@@ -11,7 +11,11 @@ pub fn precedes(first: Item, second: Item, gap: Int) -> Bool {
 
 // Returns the items' indexes, ordered by start, then by end, and then by index.
 pub fn time_order(items: [Item]) -> List<Size> {
+  claim is_in_time_order(items, result)
+  claim every index in 0..items.size { result.has(index) }
+
   var order = List<Size>.filled_by(items.size, index => index)
+  prove every index in 0..items.size { order[index] == index }
 
   // The end is part of the key so that an empty span comes before a longer one that it precedes.
   order.sort_by(index => (items[index].start, items[index].end))
@@ -24,4 +28,28 @@ pub fn clashing_range(picks: [Item], item: Item, gap: Int) -> (Size, Size) {
   from = picks.partition_point(pick => precedes(pick, item, gap))
   count = picks[from..].partition_point(pick => not precedes(item, pick, gap))
   (from, from + count)
+}
+
+// The package's claims are written in terms of these definitions.
+
+pub spec fn is_sound(items: [Item], gap: Int) -> Bool {
+  gap >= 0 and every item in items { item.start <= item.end }
+}
+
+// Two items clash if each starts before the other's turnaround is over.
+pub spec fn clash(a: Item, b: Item, gap: Int) -> Bool {
+  a.start < b.end + gap and b.start < a.end + gap
+}
+
+pub spec fn is_no_later(a: Item, b: Item) -> Bool {
+  a.start < b.start or (a.start == b.start and a.end <= b.end)
+}
+
+// Whether `indexes` names different items, ordered by start and then by end.
+pub spec fn is_in_time_order(items: [Item], indexes: [Int]) -> Bool {
+  (every index in indexes { 0 <= index < items.size }) and every j in 0..indexes.size {
+    every i in 0..j {
+      indexes[i] != indexes[j] and is_no_later(items[indexes[i]], items[indexes[j]])
+    }
+  }
 }
