@@ -5,9 +5,11 @@
 
 pub module
 
+part lemmas/sets
+
 import ./clashes { is_clash_report, required_clash }
-import ./routes { Freedom, Stop }
-import ./timeline { is_sound, precedes }
+import ./routes { Freedom, Stop, gain, is_route }
+import ./timeline { clash, is_in_time_order, is_sound, precedes }
 
 // A span from `start` up to, but not including, `end`, and its `value`. Set `is_required` if it
 // must be picked.
@@ -67,6 +69,14 @@ pub fn choose(items: [Item], gap: Int = 0) -> Choice fails Problem {
 
   claim if fails :required_clash(report) { is_clash_report(items, gap, report) }
 
+  claim if succeeds {
+    is_allowed(items, gap, result.picks) and is_in_time_order(items, result.picks)
+  }
+
+  claim if succeeds {
+    result.total == worth(items, result.picks) and is_unbeaten(items, gap, result.total)
+  }
+
   if gap < 0 { fail :negative_gap }
   if items.find_where(item => item.end < item.start) is some(index) {
     fail :ends_before_start(index)
@@ -76,32 +86,35 @@ pub fn choose(items: [Item], gap: Int = 0) -> Choice fails Problem {
   groups = clashes.groups(items, order, gap)
   if not groups.is_empty() { fail :required_clash(groups) }
 
-  // The binary searches are many times faster on a sorted copy than they are through the indexes.
-  sorted = order.map(index => items[index])
-  stops = stops_for(sorted, gap)
+  stops = stops_for(items, order, gap)
   ahead = routes.best_ahead(stops)
-  picks = routes.best_route(stops, ahead).map(at => order[at])
+  route = routes.best_route(stops, ahead)
+  picks = route.map(at => order[at])
+  proof route_is_allowed(items, order, gap, stops, route, picks)
+  proof no_set_beats_ahead(items, order, gap, stops, ahead)
+
   losses = routes.losses(stops, ahead)
   Choice { picks, total: ahead[0], rejected: rejections(items, order, picks, losses, gap) }
 }
 
-fn stops_for(sorted: [Item], gap: Int) -> List<Stop> {
-  var stops = List<Stop>(), next_required = sorted.size
-  for at, item in reverse sorted {
-    next = at + 1 + sorted[at + 1..].partition_point(later => not precedes(item, later, gap))
-    freedom: Freedom = if item.is_required {
-      :required
-    } else if next_required < next {
-      :barred
-    } else {
-      :optional
+fn stops_for(items: [Item], order: [Size], gap: Int) -> List<Stop> {
+  proved require is_solvable(items, gap), is_in_time_order(items, order)
+  claim routes.is_row(result) and stands_for(result, items, order, gap)
+
+  // The binary searches are many times faster on a sorted copy than they are through the indexes.
+  sorted = order.map(index => items[index])
+  var stops = List<Stop>()
+  for at, item in sorted {
+    invariant stops.size == at
+    invariant every k, stop in stops {
+      is_stop_for(stop, items, order, gap, k) and stop.freedom is not :barred
     }
 
-    stops.push(Stop { value: item.value, next, freedom })
-    if item.is_required { next_required = at }
+    freedom: Freedom = if item.is_required { :required } else { :optional }
+    stops.push(Stop { value: item.value, next: timeline.next_clear(sorted, at, gap), freedom })
   }
 
-  stops.reverse()
+  routes.bar_jumps(edit stops)
   stops
 }
 
@@ -139,5 +152,32 @@ fn rejections(
 pub spec fn is_solvable(items: [Item], gap: Int) -> Bool {
   is_sound(items, gap) and every a in 0..items.size {
     every b in 0..items.size { not required_clash(items, gap, a, b) }
+  }
+}
+
+// Whether `set`, in any order, names different items that don't clash, and has each required one.
+pub spec fn is_allowed(items: [Item], gap: Int, set: [Int]) -> Bool {
+  opaque
+  (every index in set { 0 <= index < items.size })
+    and (every j in 0..set.size {
+      every i in 0..j {
+        set[i] != set[j] and not clash(items[set[i]], items[set[j]], gap)
+      }
+    })
+    and every index, item in items {
+      if item.is_required { set.has(index) }
+    }
+}
+
+pub spec fn worth(items: [Item], set: [Int]) -> Int {
+  set.sum(index => items.get(index)?.value else 0)
+}
+
+pub spec data Selection { set: List<Int> }
+
+pub spec fn is_unbeaten(items: [Item], gap: Int, total: Int) -> Bool {
+  opaque
+  every other: Selection {
+    if is_allowed(items, gap, other.set) { worth(items, other.set) <= total }
   }
 }

@@ -3,6 +3,8 @@
 // Each item is a stop, in time order. At a stop, a route either skips the item and moves on by one,
 // or takes it and jumps over the later items that it clashes with.
 
+part lemmas/routes
+
 // A sum of values. It's wide enough that no list of items can overflow it.
 pub type Total = i128
 
@@ -15,10 +17,48 @@ pub data Stop {
   freedom: Freedom,
 }
 
+// Bars each stop that would jump over a required one.
+pub fn bar_jumps(edit stops: [Stop]) {
+  proved require leads_forward(stops), every stop in stops { stop.freedom is not :barred }
+  proved require every at, stop in stops {
+    if stop.freedom is :required { not has_required(stops, at + 1, stop.next) }
+  }
+
+  claim is_row(stops)
+  claim every at, stop in stops { is_same_but_for_bar(stop, (old stops)[at]) }
+
+  var next_required = stops.size
+  for at in reverse 0..stops.size {
+    invariant every k, stop in stops { is_same_but_for_bar(stop, (old stops)[k]) }
+    invariant at <= next_required <= stops.size
+    invariant next_required == stops.size or (old stops)[next_required].freedom is :required
+    invariant every k in at..next_required { (old stops)[k].freedom is not :required }
+    invariant every k, stop in stops {
+      (stop.freedom is :barred) == (k >= at and has_required(old stops, k + 1, stop.next))
+    }
+
+    if stops[at].freedom is :required {
+      next_required = at
+    } else if next_required < stops[at].next {
+      stops[at].freedom = :barred
+    }
+  }
+}
+
 // Returns the most that a route can gain from each position to the end, including the end itself.
 pub fn best_ahead(stops: [Stop]) -> List<Total> {
+  proved require leads_forward(stops)
+  claim is_best_ahead(stops, result)
+
   var ahead = List<Total>.filled(stops.size + 1, 0)
   for at, stop in reverse stops {
+    invariant ahead[stops.size] == 0
+    invariant every k in at..stops.size {
+      ahead[k] == best_move(stops[k], ahead[stops[k].next], ahead[k + 1])
+    }
+
+    invariant every k in at..=stops.size { is_sum_of(ahead[k], stops.size - k) }
+
     taking = stop.value + ahead[stop.next]
     skipping = ahead[at + 1]
     ahead[at] = match stop.freedom {
@@ -33,8 +73,16 @@ pub fn best_ahead(stops: [Stop]) -> List<Total> {
 
 // Returns the stops that a best route takes. Where taking and skipping tie, it takes.
 pub fn best_route(stops: [Stop], ahead: [Total]) -> List<Size> {
+  proved require is_row(stops), is_best_ahead(stops, ahead)
+  claim is_route(stops, result, 0, stops.size) and gain(stops, result) == ahead[0]
+
   var route = List<Size>(), at: Size = 0
   while at < stops.size {
+    invariant at <= stops.size and is_route(stops, route, 0, at)
+    invariant gain(stops, route) + ahead[at] == ahead[0]
+    decreases stops.size - at
+
+    proof one_more_move(stops, route, at)
     stop = stops[at]
     if stop.freedom is not :barred and ahead[at] == stop.value + ahead[stop.next] {
       route.push(at)
@@ -76,3 +124,41 @@ fn best_behind(stops: [Stop]) -> List<Total?> {
 }
 
 fn raise(edit best: Total?, gained: Total) { best = max(best else gained, gained) }
+
+// The claims above are written in terms of these definitions.
+
+pub spec fn leads_forward(stops: [Stop]) -> Bool {
+  every at, stop in stops { at < stop.next <= stops.size }
+}
+
+pub spec fn is_row(stops: [Stop]) -> Bool {
+  leads_forward(stops) and every at, stop in stops {
+    (stop.freedom is :barred) == has_required(stops, at + 1, stop.next)
+  }
+}
+
+pub spec fn has_required(stops: [Stop], from: Int, to: Int) -> Bool {
+  opaque
+  any at, stop in stops { from <= at < to and stop.freedom is :required }
+}
+
+spec fn is_same_but_for_bar(a: Stop, b: Stop) -> Bool {
+  a.value == b.value and a.next == b.next and (a.freedom is :required) == (b.freedom is :required)
+}
+
+// Whether a route from position `from` to position `to` can take just these stops.
+pub spec fn is_route(stops: [Stop], taken: [Int], from: Int, to: Int) -> Bool {
+  opaque
+  0 <= from <= to <= stops.size
+    and (every at in taken { from <= at < to and stops[at].next <= to })
+    and (every j in 0..taken.size {
+      every i in 0..j { stops[taken[i]].next <= taken[j] }
+    })
+    and every at in from..to {
+      if stops[at].freedom is :required { taken.has(at) }
+    }
+}
+
+pub spec fn gain(stops: [Stop], taken: [Int]) -> Int {
+  taken.sum(at => stops.get(at)?.value else 0)
+}

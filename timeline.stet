@@ -22,6 +22,23 @@ pub fn time_order(items: [Item]) -> List<Size> {
   order
 }
 
+// Returns the first position after `at` whose item doesn't clash with the one at `at`. None of the
+// items after that one do either.
+pub fn next_clear(sorted: [Item], at: Size, gap: Int) -> Size {
+  proved require at < sorted.size, is_sound(sorted, gap)
+  proved require every j in 0..sorted.size {
+    every i in 0..j { is_no_later(sorted[i], sorted[j]) }
+  }
+
+  claim at < result <= sorted.size
+  claim every later in at + 1..sorted.size {
+    (later < result) == clash(sorted[at], sorted[later], gap)
+  }
+
+  item = sorted[at]
+  at + 1 + sorted[at + 1..].partition_point(later => not precedes(item, later, gap))
+}
+
 // Returns the range of `picks` that clash with `item`. The picks are clash-free and in time order,
 // so those that clash with any one item are next to each other.
 pub fn clashing_range(picks: [Item], item: Item, gap: Int) -> (Size, Size) {

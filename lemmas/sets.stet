@@ -1,0 +1,123 @@
+// Why what's true of routes is true of sets of items: each route is an allowed set, and each
+// allowed set is a route.
+
+part of bestspans
+
+spec fn is_stop_for(stop: Stop, items: [Item], order: [Size], gap: Int, at: Int) -> Bool {
+  require is_in_time_order(items, order), 0 <= at < order.size
+
+  item = items[order[at]]
+  stop.value == item.value
+    and (stop.freedom is :required) == item.is_required
+    and at < stop.next <= order.size
+    and every later in at + 1..order.size {
+      (later < stop.next) == clash(item, items[order[later]], gap)
+    }
+}
+
+spec fn stands_for(stops: [Stop], items: [Item], order: [Size], gap: Int) -> Bool {
+  opaque
+  is_in_time_order(items, order)
+    and stops.size == order.size
+    and every at, stop in stops { is_stop_for(stop, items, order, gap, at) }
+}
+
+proof fn route_is_allowed(
+  items: [Item],
+  order: [Size],
+  gap: Int,
+  stops: [Stop],
+  taken: [Int],
+  set: [Int],
+) {
+  require stands_for(stops, items, order, gap), every index in 0..items.size { order.has(index) }
+  require is_route(stops, taken, 0, stops.size), set.size == taken.size
+  require every i, at in taken { 0 <= at < order.size and set[i] == order[at] }
+  claim is_allowed(items, gap, set) and is_in_time_order(items, set)
+  claim worth(items, set) == gain(stops, taken)
+
+  prove every i, at in taken { items[set[i]].value == stops[at].value }
+
+  same_worth(items, set, stops, taken)
+}
+
+proof fn same_worth(items: [Item], set: [Int], stops: [Stop], taken: [Int]) {
+  require set.size == taken.size
+  require every i, at in taken { items.get(set[i])?.value == stops.get(at)?.value }
+  claim worth(items, set) == gain(stops, taken)
+
+  if set.size > 0 {
+    same_worth(items, set[..set.size - 1], stops, taken[..set.size - 1])
+  }
+}
+
+spec fn route_of(order: [Size], set: [Int]) -> [Int] {
+  claim every at in result { 0 <= at < order.size and set.has(order[at]) }
+  claim every at, index in order {
+    if set.has(index) { result.has(at) }
+  }
+
+  claim every j in 0..result.size {
+    every i in 0..j { result[i] < result[j] }
+  }
+
+  range_list(0, order.size).filter(at => order.get(at) is some(index) and set.has(index))
+}
+
+proof fn allowed_is_route(items: [Item], order: [Size], gap: Int, stops: [Stop], set: [Int]) {
+  require stands_for(stops, items, order, gap), every index in 0..items.size { order.has(index) }
+  require is_allowed(items, gap, set)
+  claim is_route(stops, route_of(order, set), 0, stops.size)
+  claim gain(stops, route_of(order, set)) == worth(items, set)
+
+  taken = route_of(order, set)
+  prove every a in set {
+    every b in set { a == b or not clash(items[a], items[b], gap) }
+  }
+
+  prove is_route(stops, taken, 0, stops.size)
+  in_order = taken.map(at => Int(order[at]))
+  route_is_allowed(items, order, gap, stops, taken, in_order)
+  prove every i, at in taken { in_order[i] == order[at] }
+  prove every index in in_order { set.has(index) }
+  prove every at in taken { in_order.has(order[at]) }
+  prove every index in set { order.has(index) }
+  prove every index in set { in_order.has(index) }
+  same_members(in_order, set)
+}
+
+proof fn no_set_beats_ahead(items: [Item], order: [Size], gap: Int, stops: [Stop], ahead: [Total]) {
+  require stands_for(stops, items, order, gap), every index in 0..items.size { order.has(index) }
+  require routes.is_row(stops), routes.is_best_ahead(stops, ahead)
+  claim is_unbeaten(items, gap, ahead[0])
+
+  prove every other: Selection {
+    if is_allowed(items, gap, other.set) { worth(items, other.set) <= ahead[0] }
+  } by {
+    allowed_is_route(items, order, gap, stops, other.set)
+    routes.no_route_beats_ahead(stops, ahead, route_of(order, other.set), 0)
+  }
+}
+
+spec fn has_no_repeats(set: [Int]) -> Bool {
+  every j in 0..set.size {
+    every i in 0..j { set[i] != set[j] }
+  }
+}
+
+proof fn same_members(a: [Int], b: [Int]) {
+  require has_no_repeats(a), has_no_repeats(b), every x in a { b.has(x) }, every x in b { a.has(x) }
+  claim is_permutation(a, b)
+
+  prove every x in a + b { a.count_of(x) == b.count_of(x) } by {
+    counted_once(a, x)
+    counted_once(b, x)
+  }
+}
+
+proof fn counted_once(set: [Int], x: Int) {
+  require has_no_repeats(set)
+  claim set.count_of(x) == if set.has(x) { 1 } else { 0 }
+
+  if set.size > 0 { counted_once(set[..set.size - 1], x) }
+}
