@@ -98,24 +98,50 @@ pub fn best_route(stops: [Stop], ahead: [Total]) -> List<Size> {
 // Returns, for each stop, how far the best route that takes it falls short of the best of all, or
 // none if no route takes it.
 pub fn losses(stops: [Stop], ahead: [Total]) -> List<Total?> {
+  proved require is_row(stops), is_best_ahead(stops, ahead)
+  claim result.size == stops.size
+  claim every at, loss in result { is_route_loss(stops, ahead[0], at, loss) }
+
   behind = best_behind(stops)
-  List.filled_by(stops.size, at => {
-    stop = stops[at]
-    if stop.freedom is not :barred and behind[at] is some(gained) {
-      some(ahead[0] - (gained + stop.value + ahead[stop.next]))
+  var found = List<Total?>()
+  for at, stop in stops {
+    invariant found.size == at
+    invariant every k, loss in found { is_route_loss(stops, ahead[0], k, loss) }
+
+    loss: Total? = if stop.freedom is not :barred and behind[at] is some(gained) {
+      ahead[0] - (gained + stop.value + ahead[stop.next])
     } else {
       none
     }
-  })
+
+    proof tables_give_loss(stops, ahead, behind, at, loss)
+    found.push(loss)
+  }
+
+  found
 }
 
 // Returns the most that a route can have gained when it lands on each position. That's none for a
 // position that a required stop jumps over.
 fn best_behind(stops: [Stop]) -> List<Total?> {
+  proved require is_row(stops)
+  claim is_best_behind(stops, result)
+
   var behind = List<Total?>.filled(stops.size + 1, none)
   behind[0] = 0
+  proof reached_by(stops, [], 0)
   for at, stop in stops {
+    invariant is_at_least(behind[0], 0)
+    invariant every k in 0..at {
+      covers_moves(stops[k], behind[k], behind[stops[k].next], behind[k + 1])
+    }
+
+    invariant every k, best in behind {
+      if best is some(most) { is_reached(stops, k, most) and is_sum_of(most, k) }
+    }
+
     gained = behind[at] else continue
+    proof reaches_further(stops, at, gained)
     if stop.freedom is not :required { raise(edit behind[at + 1], gained) }
     if stop.freedom is not :barred { raise(edit behind[stop.next], gained + stop.value) }
   }
@@ -161,4 +187,26 @@ pub spec fn is_route(stops: [Stop], taken: [Int], from: Int, to: Int) -> Bool {
 
 pub spec fn gain(stops: [Stop], taken: [Int]) -> Int {
   taken.sum(at => stops.get(at)?.value else 0)
+}
+
+pub spec data Route { taken: List<Int> }
+
+// Whether the best whole route that takes stop `at` gains `best - loss`. None means that no route
+// takes it.
+pub spec fn is_route_loss(stops: [Stop], best: Int, at: Int, loss: Total?) -> Bool {
+  opaque
+  (every route: Route {
+    if is_route(stops, route.taken, 0, stops.size) and route.taken.has(at) {
+      loss is some(lost) and gain(stops, route.taken) <= best - lost
+    }
+  }) and if loss is some(lost) { has_route_through(stops, at, best - lost) } else { true }
+}
+
+pub spec fn has_route_through(stops: [Stop], at: Int, total: Int) -> Bool {
+  opaque
+  any route: Route {
+    is_route(stops, route.taken, 0, stops.size)
+      and route.taken.has(at)
+      and gain(stops, route.taken) == total
+  }
 }
