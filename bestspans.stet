@@ -8,7 +8,7 @@ pub module
 part lemmas/sets
 
 import ./clashes { is_clash_report, required_clash }
-import ./routes { Freedom, Stop, gain, is_route }
+import ./routes { Freedom, Route, Stop, gain, is_route }
 import ./timeline { clash, is_in_time_order, is_sound, precedes }
 
 // A span from `start` up to, but not including, `end`, and its `value`. Set `is_required` if it
@@ -77,6 +77,14 @@ pub fn choose(items: [Item], gap: Int = 0) -> Choice fails Problem {
     result.total == worth(items, result.picks) and is_unbeaten(items, gap, result.total)
   }
 
+  claim if succeeds { are_the_rest(items, result.picks, result.rejected) }
+  claim if succeeds {
+    every rejection in result.rejected {
+      are_blockers(items, gap, result.picks, rejection.item, rejection.blockers())
+        and is_loss(items, gap, result.total, rejection.item, rejection.loss)
+    }
+  }
+
   if gap < 0 { fail :negative_gap }
   if items.find_where(item => item.end < item.start) is some(index) {
     fail :ends_before_start(index)
@@ -94,6 +102,10 @@ pub fn choose(items: [Item], gap: Int = 0) -> Choice fails Problem {
   proof no_set_beats_ahead(items, order, gap, stops, ahead)
 
   losses = routes.losses(stops, ahead)
+  prove every at, loss in losses { is_loss(items, gap, ahead[0], order[at], loss) } by {
+    route_loss_is_loss(items, order, gap, stops, ahead[0], at, loss)
+  }
+
   Choice { picks, total: ahead[0], rejected: rejections(items, order, picks, losses, gap) }
 }
 
@@ -126,15 +138,29 @@ fn rejections(
   losses: [Total?],
   gap: Int,
 ) -> List<Rejection> {
-  var is_picked = List.filled(items.size, false)
-  for pick in picks { is_picked[pick] = true }
+  proved require is_sound(items, gap), losses.size == order.size
+  proved require is_in_time_order(items, order), every index in 0..items.size { order.has(index) }
+  proved require is_in_time_order(items, picks), is_allowed(items, gap, picks)
+  claim are_the_rest(items, picks, result)
+  claim every each in result { are_blockers(items, gap, picks, each.item, each.blockers()) }
+  claim every each in result {
+    any at, index in order { each.item == index and each.loss == losses[at] }
+  }
 
+  is_picked = marks(items.size, picks)
   picked = picks.map(pick => items[pick])
   shared_picks = Frozen.of(copy picks)
   var rejected = List<Rejection>()
   for at, index in order {
+    invariant rejected.map(each => each.item) == order[..at].filter(other => not picks.has(other))
+    invariant every each in rejected { are_blockers(items, gap, picks, each.item, each.blockers()) }
+    invariant every each in rejected {
+      any k, other in order { each.item == other and each.loss == losses[k] }
+    }
+
     if is_picked[index] { continue }
     (blockers_from, blockers_to) = timeline.clashing_range(picked, items[index], gap)
+    proof range_is_blockers(items, gap, picks, index, blockers_from, blockers_to)
     rejected.push(Rejection {
       item: index,
       loss: losses[at],
@@ -145,6 +171,15 @@ fn rejections(
   }
 
   rejected
+}
+
+fn marks(size: Size, indexes: [Size]) -> List<Bool> {
+  proved require every index in indexes { index < size }
+  claim result.size == size and every index in 0..size { result[index] == indexes.has(index) }
+
+  var is_marked = List.filled(size, false)
+  for index in indexes { is_marked[index] = true }
+  is_marked
 }
 
 // The claims above are written in terms of these definitions.
@@ -179,5 +214,42 @@ pub spec fn is_unbeaten(items: [Item], gap: Int, total: Int) -> Bool {
   opaque
   every other: Selection {
     if is_allowed(items, gap, other.set) { worth(items, other.set) <= total }
+  }
+}
+
+// Whether `rejected` has each item that isn't a pick, once, and in time order.
+pub spec fn are_the_rest(items: [Item], picks: [Size], rejected: [Rejection]) -> Bool {
+  rest = rejected.map(each => each.item)
+  is_in_time_order(items, rest)
+    and every index in 0..items.size { rest.has(index) != picks.has(index) }
+}
+
+pub spec fn are_blockers(
+  items: [Item],
+  gap: Int,
+  picks: [Size],
+  index: Int,
+  blockers: [Size],
+) -> Bool {
+  opaque
+  item = items.get(index) else return false
+  blockers == picks.filter(pick => items.get(pick) is some(other) and clash(item, other, gap))
+}
+
+// Whether the best allowed set that has item `index` is worth `best - loss`. None means that no
+// allowed set has it.
+pub spec fn is_loss(items: [Item], gap: Int, best: Int, index: Int, loss: Total?) -> Bool {
+  opaque
+  (every other: Selection {
+    if is_allowed(items, gap, other.set) and other.set.has(index) {
+      loss is some(lost) and worth(items, other.set) <= best - lost
+    }
+  }) and if loss is some(lost) { has_set_with(items, gap, index, best - lost) } else { true }
+}
+
+pub spec fn has_set_with(items: [Item], gap: Int, index: Int, total: Int) -> Bool {
+  opaque
+  any other: Selection {
+    is_allowed(items, gap, other.set) and other.set.has(index) and worth(items, other.set) == total
   }
 }

@@ -42,6 +42,14 @@ pub fn next_clear(sorted: [Item], at: Size, gap: Int) -> Size {
 // Returns the range of `picks` that clash with `item`. The picks are clash-free and in time order,
 // so those that clash with any one item are next to each other.
 pub fn clashing_range(picks: [Item], item: Item, gap: Int) -> (Size, Size) {
+  proved require is_sound(picks, gap)
+  proved require every j in 0..picks.size {
+    every i in 0..j { picks[i].end + gap <= picks[j].start }
+  }
+
+  claim result.0 <= result.1 <= picks.size
+  claim every at, pick in picks { (result.0 <= at < result.1) == clash(item, pick, gap) }
+
   from = picks.partition_point(pick => precedes(pick, item, gap))
   count = picks[from..].partition_point(pick => not precedes(item, pick, gap))
   (from, from + count)

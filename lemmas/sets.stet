@@ -99,6 +99,88 @@ proof fn no_set_beats_ahead(items: [Item], order: [Size], gap: Int, stops: [Stop
   }
 }
 
+proof fn route_loss_is_loss(
+  items: [Item],
+  order: [Size],
+  gap: Int,
+  stops: [Stop],
+  best: Int,
+  at: Int,
+  loss: Total?,
+) {
+  require stands_for(stops, items, order, gap), every index in 0..items.size { order.has(index) }
+  require 0 <= at < order.size, routes.is_route_loss(stops, best, at, loss)
+  claim is_loss(items, gap, best, order[at], loss)
+
+  prove every other: Selection {
+    if is_allowed(items, gap, other.set) and other.set.has(order[at]) {
+      loss is some(lost) and worth(items, other.set) <= best - lost
+    }
+  } by {
+    allowed_is_route(items, order, gap, stops, other.set)
+    route = Route { taken: route_of(order, other.set) }
+    prove is_route(stops, route.taken, 0, stops.size) and route.taken.has(at)
+  }
+
+  if loss is some(lost) {
+    prove routes.has_route_through(stops, at, best - lost)
+    prove every route: Route {
+      if is_route(stops, route.taken, 0, stops.size) and route.taken.has(at) {
+        has_set_with(items, gap, order[at], gain(stops, route.taken))
+      }
+    } by {
+      route_gives_set(items, order, gap, stops, route.taken, at)
+    }
+
+    prove has_set_with(items, gap, order[at], best - lost)
+  }
+}
+
+proof fn route_gives_set(
+  items: [Item],
+  order: [Size],
+  gap: Int,
+  stops: [Stop],
+  taken: [Int],
+  at: Int,
+) {
+  require stands_for(stops, items, order, gap), every index in 0..items.size { order.has(index) }
+  require is_route(stops, taken, 0, stops.size), 0 <= at < order.size, taken.has(at)
+  claim has_set_with(items, gap, order[at], gain(stops, taken))
+
+  chosen = Selection { set: taken.map(k => Int(order[k])) }
+  route_is_allowed(items, order, gap, stops, taken, chosen.set)
+  prove every i, k in taken { chosen.set[i] == order[k] }
+  prove chosen.set.has(order[at])
+}
+
+proof fn range_is_blockers(items: [Item], gap: Int, picks: [Size], index: Int, from: Int, to: Int) {
+  require 0 <= index < items.size, 0 <= from <= to <= picks.size
+  require every at, pick in picks {
+    pick < items.size and (from <= at < to) == clash(items[index], items[pick], gap)
+  }
+
+  claim are_blockers(items, gap, picks, index, picks[from..to])
+
+  item = items[index]
+  filter_is_range(
+    picks,
+    from,
+    to,
+    pick => items.get(pick) is some(other) and clash(item, other, gap),
+  )
+}
+
+proof fn filter_is_range(picks: [Size], from: Int, to: Int, keep: fn(Size) -> Bool) {
+  require 0 <= from <= to <= picks.size, every at, pick in picks { (from <= at < to) == keep(pick) }
+  claim picks.filter(keep) == picks[from..to]
+
+  last = picks.size - 1
+  if last >= 0 {
+    filter_is_range(picks[..last], min(from, last), min(to, last), keep)
+  }
+}
+
 spec fn has_no_repeats(set: [Int]) -> Bool {
   every j in 0..set.size {
     every i in 0..j { set[i] != set[j] }
