@@ -39,7 +39,11 @@ pub type Rejection {
 } where blockers_from <= blockers_to <= picks.size
 
 // Returns the picks that clash with the item, in time order.
-pub fn Rejection.blockers(self) -> [Size] { @picks[@blockers_from..@blockers_to] }
+pub fn Rejection.blockers(self) -> [Size] {
+  claim never panics
+
+  @picks[@blockers_from..@blockers_to]
+}
 
 // `required_clash` has every required item that clashes with another. Those that clash, directly or
 // through others, share a group. The groups, and the items in each, are in time order.
@@ -61,6 +65,8 @@ Problem is Shown {
 // Returns the most valuable set that has all the required items, and in which each item ends at
 // least `gap` before the next starts.
 pub fn choose(items: [Item], gap: Int = 0) -> Choice fails Problem {
+  claim never panics
+  claim terminates
   claim succeeds == is_solvable(items, gap)
   claim (fails :negative_gap) == (gap < 0)
   claim if fails :ends_before_start(index) {
@@ -75,6 +81,13 @@ pub fn choose(items: [Item], gap: Int = 0) -> Choice fails Problem {
 
   claim if succeeds {
     result.total == worth(items, result.picks) and is_unbeaten(items, gap, result.total)
+  }
+
+  // Nobody arrives before an earlier pick has cleared out. This doesn't depend on `clash`.
+  claim if succeeds {
+    every at, later in result.picks {
+      every earlier in result.picks[..at] { items[later].start - items[earlier].end >= gap }
+    }
   }
 
   claim if succeeds { are_the_rest(items, result.picks, result.rejected) }
