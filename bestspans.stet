@@ -122,6 +122,7 @@ pub fn choose(items: [Item], gap: Int = 0) -> Choice fails Problem {
   Choice { picks, total: ahead[0], rejected: rejections(items, order, picks, losses, gap) }
 }
 
+// Turns each item into a stop, in time order, so that the best set is the best route.
 fn stops_for(items: [Item], order: [Size], gap: Int) -> List<Stop> {
   proved require is_solvable(items, gap), is_in_time_order(items, order)
   claim routes.is_row(result) and stands_for(result, items, order, gap)
@@ -143,7 +144,7 @@ fn stops_for(items: [Item], order: [Size], gap: Int) -> List<Stop> {
   stops
 }
 
-// `losses` has an entry for each position in `order`.
+// Explains each item that isn't a pick. `losses` has an entry for each position in `order`.
 fn rejections(
   items: [Item],
   order: [Size],
@@ -166,10 +167,6 @@ fn rejections(
   var rejected = List<Rejection>()
   for at, index in order {
     invariant rejected.map(each => each.item) == order[..at].filter(other => not picks.has(other))
-    invariant every each in rejected { are_blockers(items, gap, picks, each.item, each.blockers()) }
-    invariant every each in rejected {
-      any k, other in order { each.item == other and each.loss == losses[k] }
-    }
 
     if is_picked[index] { continue }
     (blockers_from, blockers_to) = timeline.clashing_range(picked, items[index], gap)
@@ -186,6 +183,7 @@ fn rejections(
   rejected
 }
 
+// Returns a list that is true at each of `indexes`, and false elsewhere.
 fn marks(size: Size, indexes: [Size]) -> List<Bool> {
   proved require every index in indexes { index < size }
   claim result.size == size and every index in 0..size { result[index] == indexes.has(index) }
@@ -221,6 +219,7 @@ pub spec fn worth(items: [Item], set: [Int]) -> Int {
   set.sum(index => items.get(index)?.value else 0)
 }
 
+// Any list of indexes. Unlike a List in code, it has no limits that a claim would have to mention.
 pub spec data Selection { set: List<Int> }
 
 pub spec fn is_unbeaten(items: [Item], gap: Int, total: Int) -> Bool {

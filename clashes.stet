@@ -55,9 +55,10 @@ fn run_end(items: [Item], order: [Size], gap: Int, from: Int) -> Int {
   for at in from + 1..order.size {
     invariant from <= ends_last < at
     invariant every i in from..at { items[order[i]].end <= items[order[ends_last]].end }
-    invariant at == from + 1 or every i in from..at { has_rival(items, order, gap, i, from, at) }
 
     if precedes(items[order[ends_last]], items[order[at]], gap) { return at }
+
+    // This is the clash that links the item to its run.
     prove clash(items[order[ends_last]], items[order[at]], gap)
     if items[order[at]].end > items[order[ends_last]].end { ends_last = at }
   }

@@ -56,7 +56,10 @@ proof fn best_again(
     is_unbeaten(insisting, gap, worth(insisting, again.set))
   claim loss is some(lost) and worth(insisting, again.set) == best - lost
 
+  // The second answer was allowed the first time, so it's worth at most `best - loss`.
   same_sets(items, insisting, gap, index, again.set)
+
+  // The set that's worth exactly that is still allowed, so the second answer is worth no less.
   prove every other: Selection {
     if is_allowed(items, gap, other.set) and other.set.has(index) {
       worth(items, other.set) <= worth(insisting, again.set)
@@ -72,6 +75,7 @@ proof fn solvable_again(items: [Item], insisting: [Item], gap: Int, index: Int, 
     has_set_with(items, gap, index, total)
   claim is_solvable(insisting, gap)
 
+  // Some clash-free set has all the required items, so no two of them clash.
   prove every other: Selection {
     if is_allowed(items, gap, other.set) and other.set.has(index) { is_solvable(insisting, gap) }
   } by {

@@ -33,9 +33,6 @@ pub fn bar_jumps(edit stops: [Stop]) {
     invariant at <= next_required <= stops.size
     invariant next_required == stops.size or (old stops)[next_required].freedom is :required
     invariant every k in at..next_required { (old stops)[k].freedom is not :required }
-    invariant every k, stop in stops {
-      (stop.freedom is :barred) == (k >= at and has_required(old stops, k + 1, stop.next))
-    }
 
     if stops[at].freedom is :required {
       next_required = at
@@ -52,11 +49,6 @@ pub fn best_ahead(stops: [Stop]) -> List<Total> {
 
   var ahead = List<Total>.filled(stops.size + 1, 0)
   for at, stop in reverse stops {
-    invariant ahead[stops.size] == 0
-    invariant every k in at..stops.size {
-      ahead[k] == best_move(stops[k], ahead[stops[k].next], ahead[k + 1])
-    }
-
     invariant every k in at..=stops.size { is_sum_of(ahead[k], stops.size - k) }
 
     taking = stop.value + ahead[stop.next]
@@ -78,11 +70,11 @@ pub fn best_route(stops: [Stop], ahead: [Total]) -> List<Size> {
 
   var route = List<Size>(), at: Size = 0
   while at < stops.size {
+    // The route so far is a legal one, and can still be finished as a best one.
     invariant at <= stops.size and is_route(stops, route, 0, at)
     invariant gain(stops, route) + ahead[at] == ahead[0]
     decreases stops.size - at
 
-    proof one_more_move(stops, route, at)
     stop = stops[at]
     if stop.freedom is not :barred and ahead[at] == stop.value + ahead[stop.next] {
       route.push(at)
@@ -106,7 +98,6 @@ pub fn losses(stops: [Stop], ahead: [Total]) -> List<Total?> {
   var found = List<Total?>()
   for at, stop in stops {
     invariant found.size == at
-    invariant every k, loss in found { is_route_loss(stops, ahead[0], k, loss) }
 
     loss: Total? = if stop.freedom is not :barred and behind[at] is some(gained) {
       ahead[0] - (gained + stop.value + ahead[stop.next])
@@ -129,9 +120,7 @@ fn best_behind(stops: [Stop]) -> List<Total?> {
 
   var behind = List<Total?>.filled(stops.size + 1, none)
   behind[0] = 0
-  proof reached_by(stops, [], 0)
   for at, stop in stops {
-    invariant is_at_least(behind[0], 0)
     invariant every k in 0..at {
       covers_moves(stops[k], behind[k], behind[stops[k].next], behind[k + 1])
     }
@@ -157,6 +146,7 @@ pub spec fn leads_forward(stops: [Stop]) -> Bool {
   every at, stop in stops { at < stop.next <= stops.size }
 }
 
+// Whether every jump goes forward, and just those that pass a required stop are barred.
 pub spec fn is_row(stops: [Stop]) -> Bool {
   leads_forward(stops) and every at, stop in stops {
     (stop.freedom is :barred) == has_required(stops, at + 1, stop.next)

@@ -15,7 +15,6 @@ pub fn time_order(items: [Item]) -> List<Size> {
   claim every index in 0..items.size { result.has(index) }
 
   var order = List<Size>.filled_by(items.size, index => index)
-  prove every index in 0..items.size { order[index] == index }
 
   // The end is part of the key so that an empty span comes before a longer one that it precedes.
   order.sort_by(index => (items[index].start, items[index].end))

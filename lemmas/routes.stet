@@ -84,12 +84,8 @@ pub proof fn no_route_beats_ahead(stops: [Stop], ahead: [Total], taken: [Int], f
   decreases stops.size - from
   claim gain(stops, taken) <= ahead[from]
 
-  if from == stops.size {
-    prove taken.size == 0
-    return
-  }
+  if from == stops.size { return }
 
-  first_move(stops, taken, from)
   if taken.size > 0 and taken[0] == from {
     no_route_beats_ahead(stops, ahead, taken[1..], stops[from].next)
   } else {
@@ -118,8 +114,6 @@ proof fn no_route_beats_tables(
     gained + gain(stops, taken) - stops[at].value - ahead[stops[at].next],
   )
 
-  prove from <= at
-
   first_move(stops, taken, from)
   stop = stops[from]
   if from == at {
@@ -131,14 +125,6 @@ proof fn no_route_beats_tables(
       no_route_beats_tables(stops, ahead, behind, taken, from + 1, gained, at)
     }
   }
-}
-
-proof fn reached_by(stops: [Stop], taken: [Int], to: Int) {
-  require is_route(stops, taken, 0, to)
-  claim is_reached(stops, to, gain(stops, taken))
-
-  route = Route { taken }
-  prove is_route(stops, route.taken, 0, to)
 }
 
 proof fn reaches_further(stops: [Stop], at: Int, gained: Int) {
@@ -153,8 +139,6 @@ proof fn reaches_further(stops: [Stop], at: Int, gained: Int) {
     if is_route(stops, route.taken, 0, at) and gain(stops, route.taken) == gained { goes_on }
   } by {
     one_more_move(stops, route.taken, at)
-    if stop.freedom is not :required { reached_by(stops, route.taken, at + 1) }
-    if stop.freedom is not :barred { reached_by(stops, route.taken + [at], stop.next) }
   }
 }
 
@@ -167,7 +151,6 @@ proof fn can_finish(stops: [Stop], ahead: [Total], route: Route, from: Int, at: 
   claim has_route_through(stops, at, gain(stops, route.taken) + ahead[from])
 
   if from == stops.size { return }
-  one_more_move(stops, route.taken, from)
   stop = stops[from]
   if stop.freedom is not :barred and ahead[from] == stop.value + ahead[stop.next] {
     can_finish(stops, ahead, Route { taken: route.taken + [from] }, stop.next, at)
@@ -199,16 +182,12 @@ proof fn tables_give_loss(stops: [Stop], ahead: [Total], behind: [Total?], at: I
   }
 
   if loss is some(lost) and behind[at] is some(gained) {
-    prove is_reached(stops, at, gained)
     prove every route: Route {
       if is_route(stops, route.taken, 0, at) and gain(stops, route.taken) == gained {
         has_route_through(stops, at, ahead[0] - lost)
       }
     } by {
-      one_more_move(stops, route.taken, at)
       can_finish(stops, ahead, Route { taken: route.taken + [at] }, stop.next, at)
     }
-
-    prove has_route_through(stops, at, ahead[0] - lost)
   }
 }

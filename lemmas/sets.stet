@@ -35,22 +35,9 @@ proof fn route_is_allowed(
   require every i, at in taken { 0 <= at < order.size and set[i] == order[at] }
   claim is_allowed(items, gap, set) and is_in_time_order(items, set)
   claim worth(items, set) == gain(stops, taken)
-
-  prove every i, at in taken { items[set[i]].value == stops[at].value }
-
-  same_worth(items, set, stops, taken)
 }
 
-proof fn same_worth(items: [Item], set: [Int], stops: [Stop], taken: [Int]) {
-  require set.size == taken.size
-  require every i, at in taken { items.get(set[i])?.value == stops.get(at)?.value }
-  claim worth(items, set) == gain(stops, taken)
-
-  if set.size > 0 {
-    same_worth(items, set[..set.size - 1], stops, taken[..set.size - 1])
-  }
-}
-
+// The positions in `order` of a set's items.
 spec fn route_of(order: [Size], set: [Int]) -> [Int] {
   claim every at in result { 0 <= at < order.size and set.has(order[at]) }
   claim every at, index in order {
@@ -71,18 +58,10 @@ proof fn allowed_is_route(items: [Item], order: [Size], gap: Int, stops: [Stop],
   claim gain(stops, route_of(order, set)) == worth(items, set)
 
   taken = route_of(order, set)
-  prove every a in set {
-    every b in set { a == b or not clash(items[a], items[b], gap) }
-  }
 
-  prove is_route(stops, taken, 0, stops.size)
   in_order = taken.map(at => Int(order[at]))
   route_is_allowed(items, order, gap, stops, taken, in_order)
-  prove every i, at in taken { in_order[i] == order[at] }
-  prove every index in in_order { set.has(index) }
-  prove every at in taken { in_order.has(order[at]) }
   prove every index in set { order.has(index) }
-  prove every index in set { in_order.has(index) }
   same_members(in_order, set)
 }
 
@@ -118,12 +97,9 @@ proof fn route_loss_is_loss(
     }
   } by {
     allowed_is_route(items, order, gap, stops, other.set)
-    route = Route { taken: route_of(order, other.set) }
-    prove is_route(stops, route.taken, 0, stops.size) and route.taken.has(at)
   }
 
   if loss is some(lost) {
-    prove routes.has_route_through(stops, at, best - lost)
     prove every route: Route {
       if is_route(stops, route.taken, 0, stops.size) and route.taken.has(at) {
         has_set_with(items, gap, order[at], gain(stops, route.taken))
@@ -131,8 +107,6 @@ proof fn route_loss_is_loss(
     } by {
       route_gives_set(items, order, gap, stops, route.taken, at)
     }
-
-    prove has_set_with(items, gap, order[at], best - lost)
   }
 }
 
@@ -150,8 +124,6 @@ proof fn route_gives_set(
 
   chosen = Selection { set: taken.map(k => Int(order[k])) }
   route_is_allowed(items, order, gap, stops, taken, chosen.set)
-  prove every i, k in taken { chosen.set[i] == order[k] }
-  prove chosen.set.has(order[at])
 }
 
 proof fn range_is_blockers(items: [Item], gap: Int, picks: [Size], index: Int, from: Int, to: Int) {
@@ -161,24 +133,6 @@ proof fn range_is_blockers(items: [Item], gap: Int, picks: [Size], index: Int, f
   }
 
   claim are_blockers(items, gap, picks, index, picks[from..to])
-
-  item = items[index]
-  filter_is_range(
-    picks,
-    from,
-    to,
-    pick => items.get(pick) is some(other) and clash(item, other, gap),
-  )
-}
-
-proof fn filter_is_range(picks: [Size], from: Int, to: Int, keep: fn(Size) -> Bool) {
-  require 0 <= from <= to <= picks.size, every at, pick in picks { (from <= at < to) == keep(pick) }
-  claim picks.filter(keep) == picks[from..to]
-
-  last = picks.size - 1
-  if last >= 0 {
-    filter_is_range(picks[..last], min(from, last), min(to, last), keep)
-  }
 }
 
 spec fn has_no_repeats(set: [Int]) -> Bool {
@@ -191,15 +145,5 @@ proof fn same_members(a: [Int], b: [Int]) {
   require has_no_repeats(a), has_no_repeats(b), every x in a { b.has(x) }, every x in b { a.has(x) }
   claim is_permutation(a, b)
 
-  prove every x in a + b { a.count_of(x) == b.count_of(x) } by {
-    counted_once(a, x)
-    counted_once(b, x)
-  }
-}
-
-proof fn counted_once(set: [Int], x: Int) {
-  require has_no_repeats(set)
-  claim set.count_of(x) == if set.has(x) { 1 } else { 0 }
-
-  if set.size > 0 { counted_once(set[..set.size - 1], x) }
+  prove every x in a + b { a.count_of(x) == b.count_of(x) }
 }
