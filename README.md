@@ -73,7 +73,7 @@ These are proved for every input, given that the standard library keeps its own 
 - A rejected item's loss is what solving again with it required would show, and is `none` exactly when that would fail.
 - A call fails exactly when its input has one of the three faults above, and the fault that it names is real.
 - In a `:required_clash`, every two required items that clash share a group, and each item in a group is required and clashes with another there.
-- A call always ends, and never panics or overflows, though it could run out of memory.
+- A call always ends, and never panics or overflows, though it could run out of memory. `stet add` checks this too, and has no guard or loop to warn you of.
 
 ## What's only tested
 

@@ -5,6 +5,10 @@
 
 pub module
 
+// Without these, `stet add` would warn its user of guards that the claims rule out.
+must not panic
+must terminate
+
 part lemmas/sets
 
 import ./clashes { is_clash_report, required_clash }

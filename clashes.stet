@@ -10,10 +10,7 @@ pub fn groups(items: [Item], order: [Size], gap: Int) -> List<List<Size>> {
   proved require every index in 0..items.size { order.has(index) }
   claim is_clash_report(items, gap, result)
 
-  required = order.filter(index => items[index].is_required)
-  prove is_in_time_order(items, required)
-  prove every index, item in items { item.is_required == required.has(index) }
-
+  required = required_items(items, order)
   var found = List<List<Size>>(), from = 0
   while from < required.size {
     invariant 0 <= from <= required.size
@@ -40,9 +37,19 @@ pub fn groups(items: [Item], order: [Size], gap: Int) -> List<List<Size>> {
   found
 }
 
+// Returns the indexes of the required items, in time order.
+fn required_items(items: [Item], order: [Size]) -> List<Size> {
+  proved require is_in_time_order(items, order), every index in 0..items.size { order.has(index) }
+  claim is_in_time_order(items, result)
+  claim every index, item in items { item.is_required == result.has(index) }
+
+  order.filter(index => items[index].is_required)
+}
+
 // Returns the first position after `from` whose item is clear of all those from `from` up to it.
 fn run_end(items: [Item], order: [Size], gap: Int, from: Int) -> Int {
-  proved require is_sound(items, gap), is_in_time_order(items, order), 0 <= from < order.size
+  require 0 <= from < order.size
+  proved require is_sound(items, gap), is_in_time_order(items, order)
   claim from < result <= order.size
   claim every i in from..result {
     every j in result..order.size { not clash(items[order[i]], items[order[j]], gap) }

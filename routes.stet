@@ -8,6 +8,9 @@ part lemmas/routes
 // A sum of values. It's wide enough that no list of items can overflow it.
 pub type Total = i128
 
+// What a route gains, which is at most 2^56 Ints. The range shows that adding a few can't overflow.
+pub type Gain = Total where -(1 << 119) <= it <= 1 << 119
+
 // A stop is barred if taking it would jump over a required one.
 pub type Freedom = optional | required | barred
 
@@ -43,11 +46,11 @@ pub fn bar_jumps(edit stops: [Stop]) {
 }
 
 // Returns the most that a route can gain from each position to the end, including the end itself.
-pub fn best_ahead(stops: [Stop]) -> List<Total> {
+pub fn best_ahead(stops: [Stop]) -> List<Gain> {
   proved require leads_forward(stops)
   claim is_best_ahead(stops, result)
 
-  var ahead = List<Total>.filled(stops.size + 1, 0)
+  var ahead = List<Gain>.filled(stops.size + 1, 0)
   for at, stop in reverse stops {
     invariant every k in at..=stops.size { is_sum_of(ahead[k], stops.size - k) }
 
@@ -64,23 +67,23 @@ pub fn best_ahead(stops: [Stop]) -> List<Total> {
 }
 
 // Returns the stops that a best route takes. Where taking and skipping tie, it takes.
-pub fn best_route(stops: [Stop], ahead: [Total]) -> List<Size> {
+pub fn best_route(stops: [Stop], ahead: [Gain]) -> List<Size> {
   proved require is_row(stops), is_best_ahead(stops, ahead)
   claim is_route(stops, result, 0, stops.size) and gain(stops, result) == ahead[0]
 
-  var route = List<Size>(), at: Size = 0
-  while at < stops.size {
+  // This passes every stop, even those that are jumped over, so that `stet add` can see it ends.
+  var route = List<Size>(), landing: Size = 0
+  for at, stop in stops {
     // The route so far is a legal one, and can still be finished as a best one.
-    invariant at <= stops.size and is_route(stops, route, 0, at)
-    invariant gain(stops, route) + ahead[at] == ahead[0]
-    decreases stops.size - at
+    invariant at <= landing <= stops.size and is_route(stops, route, 0, landing)
+    invariant gain(stops, route) + ahead[landing] == ahead[0]
 
-    stop = stops[at]
+    if at < landing { continue }
     if stop.freedom is not :barred and ahead[at] == stop.value + ahead[stop.next] {
       route.push(at)
-      at = stop.next
+      landing = stop.next
     } else {
-      at += 1
+      landing = at + 1
     }
   }
 
@@ -89,7 +92,7 @@ pub fn best_route(stops: [Stop], ahead: [Total]) -> List<Size> {
 
 // Returns, for each stop, how far the best route that takes it falls short of the best of all, or
 // none if no route takes it.
-pub fn losses(stops: [Stop], ahead: [Total]) -> List<Total?> {
+pub fn losses(stops: [Stop], ahead: [Gain]) -> List<Total?> {
   proved require is_row(stops), is_best_ahead(stops, ahead)
   claim result.size == stops.size
   claim every at, loss in result { is_route_loss(stops, ahead[0], at, loss) }
@@ -114,11 +117,11 @@ pub fn losses(stops: [Stop], ahead: [Total]) -> List<Total?> {
 
 // Returns the most that a route can have gained when it lands on each position. That's none for a
 // position that a required stop jumps over.
-fn best_behind(stops: [Stop]) -> List<Total?> {
+fn best_behind(stops: [Stop]) -> List<Gain?> {
   proved require is_row(stops)
   claim is_best_behind(stops, result)
 
-  var behind = List<Total?>.filled(stops.size + 1, none)
+  var behind = List<Gain?>.filled(stops.size + 1, none)
   behind[0] = 0
   for at, stop in stops {
     invariant every k in 0..at {
@@ -138,7 +141,7 @@ fn best_behind(stops: [Stop]) -> List<Total?> {
   behind
 }
 
-fn raise(edit best: Total?, gained: Total) { best = max(best else gained, gained) }
+fn raise(edit best: Gain?, gained: Gain) { best = max(best else gained, gained) }
 
 // The claims above are written in terms of these definitions.
 
