@@ -67,9 +67,9 @@ A call takes O(n log n) time and O(n) memory, however many items overlap. A mill
 
 These are proved for every input, given that the standard library keeps its own claims. The claims are on `choose` in [bestspans.stet](bestspans.stet), and in [proved.stet](proved.stet).
 
-- The picks never clash, include every required item, and are ordered by start and end.
+- The picks never clash, include every required item, and are in time order.
 - The total is what the picks are worth, and no clash-free set with the required items is worth more.
-- Every other item is rejected once, and its blockers are exactly the picks that clash with it.
+- Every other item is rejected once, in time order, and its blockers are exactly the picks that clash with it, in time order.
 - A rejected item's loss is what solving again with it required would show, and is `none` exactly when that would fail.
 - A call fails exactly when its input has one of the three faults above, and the fault that it names is real.
 - In a `:required_clash`, every two required items that clash share a group, and each item in a group is required and clashes with another there.

@@ -17,6 +17,7 @@ pub fn time_order(items: [Item]) -> List<Size> {
   var order = List<Size>.filled_by(items.size, index => index)
 
   // The end is part of the key so that an empty span comes before a longer one that it precedes.
+  // The sort is stable, which leaves equal spans in the order of their indexes.
   order.sort_by(index => (items[index].start, items[index].end))
   order
 }
@@ -69,11 +70,17 @@ pub spec fn is_no_later(a: Item, b: Item) -> Bool {
   a.start < b.start or (a.start == b.start and a.end <= b.end)
 }
 
-// Whether `indexes` names different items, ordered by start and then by end.
+// Whether item `a` comes before item `b` in time order: by start, then by end, and then by index.
+pub spec fn comes_before(items: [Item], a: Int, b: Int) -> Bool {
+  0 <= a < items.size
+    and 0 <= b < items.size
+    and is_no_later(items[a], items[b])
+    and (a < b or not is_no_later(items[b], items[a]))
+}
+
+// Whether `indexes` names different items, in time order.
 pub spec fn is_in_time_order(items: [Item], indexes: [Int]) -> Bool {
   (every index in indexes { 0 <= index < items.size }) and every j in 0..indexes.size {
-    every i in 0..j {
-      indexes[i] != indexes[j] and is_no_later(items[indexes[i]], items[indexes[j]])
-    }
+    every i in 0..j { comes_before(items, indexes[i], indexes[j]) }
   }
 }
