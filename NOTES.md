@@ -15,6 +15,3 @@
 5. A rejected item's loss is what solving again with it required would show.
 6. Required items that clash are all reported in one failure, and no other item is blamed.
 7. Sound input is never refused, and no input causes a panic or an overflow.
-
-## Other rules
-- If the input has several faults, a negative gap is reported first, then the first span that ends before it starts, and then required items that clash.

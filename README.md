@@ -61,6 +61,8 @@ If two sets tie, the one with the earliest item that they don't share wins. So a
 | `:ends_before_start(index)` | That item's end is less than its start. |
 | `:required_clash(groups)` | Required items clash. Those that clash, directly or through others, share a group, as in `[[1, 4], [5, 0]]`. |
 
+If there are several faults, the first in this table is reported. Of several backward spans, it's the first in your list.
+
 A call takes O(n log n) time and O(n) memory, however many items overlap. A million items take about a second.
 
 ## What's proved
@@ -71,7 +73,7 @@ These are proved for every input, given that the standard library keeps its own 
 - The total is what the picks are worth, and no clash-free set with the required items is worth more.
 - Every other item is rejected once, in time order, and its blockers are exactly the picks that clash with it, in time order.
 - A rejected item's loss is what solving again with it required would show, and is `none` exactly when that would fail.
-- A call fails exactly when its input has one of the three faults above, and the fault that it names is real.
+- A call fails exactly when its input has one of the three faults above, and the fault that it names is real. If there are several, it names the first.
 - In a `:required_clash`, every two required items that clash share a group, and each item in a group is required and clashes with another there.
 - A call always ends, and never panics or overflows, though it could run out of memory. `stet add` checks this too, and has no guard or loop to warn you of.
 
@@ -79,5 +81,5 @@ These are proved for every input, given that the standard library keeps its own 
 
 - How ties are broken, and that clash groups are in order, with no repeats and with unrelated clashes kept apart. These are compared with a model that tries every subset.
 - That a loser ties once its value rises by its loss, and wins with one more.
-- Which fault is reported if there are several, and the wording of the messages.
+- The wording of the messages.
 - Speed: [test/large.stet](test/large.stet) runs a million items in three shapes. Memory was measured by hand.

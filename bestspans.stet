@@ -74,10 +74,12 @@ pub fn choose(items: [Item], gap: Int = 0) -> Choice fails Problem {
   claim succeeds == is_solvable(items, gap)
   claim (fails :negative_gap) == (gap < 0)
   claim if fails :ends_before_start(index) {
-    index < items.size and items[index].end < items[index].start
+    index < items.size and items[index].end < items[index].start and is_sound(items[..index], gap)
   }
 
-  claim if fails :required_clash(report) { is_clash_report(items, gap, report) }
+  claim if fails :required_clash(report) {
+    is_sound(items, gap) and is_clash_report(items, gap, report)
+  }
 
   claim if succeeds {
     is_allowed(items, gap, result.picks) and is_in_time_order(items, result.picks)

@@ -1,5 +1,5 @@
 import bestspans { choose }
-import ./helpers { span }
+import ./helpers { required, span }
 
 const lowest = Int.min_value()
 const highest = Int.max_value()
@@ -51,4 +51,10 @@ test "a negative gap or a backward span is refused" {
   items = [span(0, 1, 1), span(5, 4, 1), span(3, 2, 1)]
   expect choose(items, gap: -1) fails :negative_gap
   expect choose(items) fails :ends_before_start(1)
+}
+
+test "a bad gap or span is reported before required items that clash" {
+  items = [required(0, 2, 1), required(1, 3, 1), span(5, 4, 1)]
+  expect choose(items, gap: -1) fails :negative_gap
+  expect choose(items) fails :ends_before_start(2)
 }
