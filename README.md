@@ -74,12 +74,12 @@ These are proved for every input, given that the standard library keeps its own 
 - Every other item is rejected once, in time order, and its blockers are exactly the picks that clash with it, in time order.
 - A rejected item's loss is what solving again with it required would show, and is `none` exactly when that would fail.
 - A call fails exactly when its input has one of the three faults above, and the fault that it names is real. If there are several, it names the first.
-- In a `:required_clash`, every two required items that clash share a group, and each item in a group is required and clashes with another there.
+- In a `:required_clash`, every two required items that clash share a group, and each item in a group is required and clashes with another there. Clashes link all of a group, so unrelated ones are kept apart. No item is named twice, and the groups and their items are in time order.
 - A call always ends, and never panics or overflows, though it could run out of memory. `stet add` checks this too, and has no guard or loop to warn you of.
 
 ## What's only tested
 
-- How ties are broken, and that clash groups are in order, with no repeats and with unrelated clashes kept apart. These are compared with a model that tries every subset.
+- How ties are broken. That's compared with a model that tries every subset.
 - That a loser ties once its value rises by its loss, and wins with one more.
 - The wording of the messages.
 - Speed: [test/large.stet](test/large.stet) runs a million items in three shapes. Memory was measured by hand.

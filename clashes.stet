@@ -1,7 +1,7 @@
 // Finds the required items that clash with one another. It reports groups and not pairs, since n
 // items can make nearly n * n / 2 pairs.
 
-import ./timeline { Item, clash, is_in_time_order, is_sound, precedes }
+import ./timeline { Item, clash, comes_before, is_in_time_order, is_sound, precedes }
 
 // Splits the required items into runs that are linked by clashes, and returns the runs that have
 // more than one item. `order` is every item, in time order.
@@ -14,7 +14,17 @@ pub fn groups(items: [Item], order: [Size], gap: Int) -> List<List<Size>> {
   var found = List<List<Size>>(), from = 0
   while from < required.size {
     invariant 0 <= from <= required.size
-    invariant every group in found { is_clashing_group(items, gap, group) }
+    invariant every group in found {
+      is_clashing_group(items, gap, group) and is_linked(items, gap, group)
+    }
+
+    invariant are_in_time_order(items, found)
+    invariant every group in found {
+      every index in group {
+        every later in from..required.size { comes_before(items, index, required[later]) }
+      }
+    }
+
     invariant every j in 0..required.size {
       every i in 0..j {
         if i < from and clash(items[required[i]], items[required[j]], gap) {
@@ -28,6 +38,7 @@ pub fn groups(items: [Item], order: [Size], gap: Int) -> List<List<Size>> {
     to = run_end(items, required, gap, from)
     if to - from > 1 {
       prove is_clashing_group(items, gap, required[from..to])
+      prove is_linked(items, gap, required[from..to])
       found.push(required[from..to])
     }
 
@@ -55,8 +66,9 @@ fn run_end(items: [Item], order: [Size], gap: Int, from: Int) -> Int {
     every j in result..order.size { not clash(items[order[i]], items[order[j]], gap) }
   }
 
-  claim result == from + 1
-    or every i in from..result { has_rival(items, order, gap, i, from, result) }
+  claim every j in from + 1..result {
+    any i in from..j { clash(items[order[i]], items[order[j]], gap) }
+  }
 
   var ends_last = from
   for at in from + 1..order.size {
@@ -84,13 +96,18 @@ pub spec fn required_clash(items: [Item], gap: Int, a: Int, b: Int) -> Bool {
     and clash(items[a], items[b], gap)
 }
 
-// Whether every two required items that clash share a group, and nothing else is in one.
+// Whether every two required items that clash share a group, nothing else is in one, no group joins
+// unrelated clashes, and all of it is in time order. Only one report meets all of these.
 pub spec fn is_clash_report(items: [Item], gap: Int, report: [List<Size>]) -> Bool {
-  (every group in report { is_clashing_group(items, gap, group) }) and every a in 0..items.size {
-    every b in 0..items.size {
-      if required_clash(items, gap, a, b) { are_together(report, a, b) }
+  (every group in report {
+    is_clashing_group(items, gap, group) and is_linked(items, gap, group)
+  })
+    and are_in_time_order(items, report)
+    and every a in 0..items.size {
+      every b in 0..items.size {
+        if required_clash(items, gap, a, b) { are_together(report, a, b) }
+      }
     }
-  }
 }
 
 spec fn is_clashing_group(items: [Item], gap: Int, group: [Size]) -> Bool {
@@ -100,14 +117,40 @@ spec fn is_clashing_group(items: [Item], gap: Int, group: [Size]) -> Bool {
   }
 }
 
+// Whether each item after the first clashes with one before it, so that a chain of clashes leads
+// from any item to the first.
+spec fn is_linked(items: [Item], gap: Int, group: [Size]) -> Bool {
+  opaque
+  every j in 1..group.size {
+    any i in 0..j { required_clash(items, gap, group[i], group[j]) }
+  }
+}
+
+// Whether the items are in time order within each group, and from each group to the later ones. So
+// no item or group is there twice.
+spec fn are_in_time_order(items: [Item], report: [List<Size>]) -> Bool {
+  (every group in report { is_in_time_order(items, group) }) and every j in 0..report.size {
+    every i in 0..j {
+      every a in report[i] {
+        every b in report[j] { comes_before(items, a, b) }
+      }
+    }
+  }
+}
+
 spec fn are_together(report: [List<Size>], a: Int, b: Int) -> Bool {
   any group in report { group.has(a) and group.has(b) }
 }
 
-spec fn has_rival(items: [Item], order: [Size], gap: Int, at: Int, from: Int, to: Int) -> Bool {
-  require is_in_time_order(items, order), 0 <= from <= at < to <= order.size
-
-  any other in from..to {
-    other != at and clash(items[order[at]], items[order[other]], gap)
+// If no clash joins `half` to the rest of a linked group, then all of the group is on one side.
+pub proof fn links_cross(items: [Item], gap: Int, group: [Size], half: [Size], count: Int) {
+  require is_linked(items, gap, group), 0 <= count <= group.size
+  decreases count
+  claim (every j in 0..count { half.has(group[j]) == half.has(group[0]) }) or any a in group {
+    any b in group {
+      half.has(a) and not half.has(b) and required_clash(items, gap, a, b)
+    }
   }
+
+  if count > 0 { links_cross(items, gap, group, half, count - 1) }
 }

@@ -1,8 +1,10 @@
-// Rules that compare two calls. This file is only here for its proofs, and users can't import it.
+// Rules that compare two calls, or that follow from what `choose` claims. This file is only here
+// for its proofs, and users can't import it.
 import ./bestspans {
   Choice, Item, Selection, choose, has_set_with, is_allowed, is_loss, is_solvable, is_unbeaten,
   worth, Total,
 }
+import ./clashes { required_clash }
 import ./timeline { clash, is_sound }
 
 // A rejected item's loss is what solving again with it required would show. It has no loss exactly
@@ -28,6 +30,37 @@ pub proof fn solving_again_shows_the_loss(items: [Item], insisting: [Item], gap:
     if rejection.loss is some(loss) {
       solvable_again(items, insisting, gap, rejection.item, first.total - loss)
     }
+  }
+}
+
+// Nobody is told twice that their item clashes.
+pub proof fn no_item_is_reported_twice(items: [Item], gap: Int) {
+  claim if choose(items, gap) fails :required_clash(report) {
+    every g, group in report {
+      every i, index in group {
+        every h, other_group in report {
+          every j, other in other_group { (index == other) == (g == h and i == j) }
+        }
+      }
+    }
+  }
+}
+
+// Unrelated clashes are kept apart: however a group is split in two, a clash joins the halves.
+pub proof fn no_group_can_be_split(items: [Item], gap: Int, at: Size, half: [Size]) {
+  claim if choose(items, gap) fails :required_clash(report)
+      and report.get(at) is some(group)
+      and (any a in group { half.has(a) })
+      and (any b in group { not half.has(b) }) {
+    any a in group {
+      any b in group {
+        half.has(a) and not half.has(b) and required_clash(items, gap, a, b)
+      }
+    }
+  }
+
+  if choose(items, gap) fails :required_clash(report) and report.get(at) is some(group) {
+    clashes.links_cross(items, gap, group, half, group.size)
   }
 }
 

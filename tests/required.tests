@@ -28,6 +28,12 @@ test "a long item links the short ones inside it into one group" {
   expect choose(items) fails :required_clash([[0, 1, 2]])
 }
 
+test "groups that only touch are kept apart, and equal spans come in the order they were listed" {
+  items = [required(2, 4, 1), required(0, 2, 1), required(2, 4, 9), required(0, 2, 9)]
+  expect choose(items) fails :required_clash([[1, 3], [0, 2]])
+  expect choose(items, gap: 1) fails :required_clash([[1, 3, 0, 2]])
+}
+
 test "the gap alone can make required items clash" {
   items = [required(0, 2, 1), required(3, 5, 1)]
   expect choose(items, gap: 1).picks == [0, 1]
