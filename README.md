@@ -71,6 +71,7 @@ These are proved for every input, given that the standard library keeps its own 
 
 - The picks never clash, include every required item, and are in time order.
 - The total is what the picks are worth, and no clash-free set with the required items is worth more.
+- If another such set is worth the same, the picks have the earliest item that the two don't share.
 - Every other item is rejected once, in time order, and its blockers are exactly the picks that clash with it, in time order.
 - A rejected item's loss is what solving again with it required would show, and is `none` exactly when that would fail.
 - A call fails exactly when its input has one of the three faults above, and the fault that it names is real. If there are several, it names the first.
@@ -79,7 +80,6 @@ These are proved for every input, given that the standard library keeps its own 
 
 ## What's only tested
 
-- How ties are broken. That's compared with a model that tries every subset.
 - That a loser ties once its value rises by its loss, and wins with one more.
 - The wording of the messages.
 - Speed: [test/large.stet](test/large.stet) runs a million items in three shapes. Memory was measured by hand.

@@ -13,7 +13,7 @@ part lemmas/sets
 
 import ./clashes { is_clash_report, required_clash }
 import ./routes { Freedom, Route, Stop, gain, is_route }
-import ./timeline { clash, is_in_time_order, is_sound, precedes }
+import ./timeline { clash, comes_before, is_in_time_order, is_sound, precedes }
 
 // A span from `start` up to, but not including, `end`, and its `value`. Set `is_required` if it
 // must be picked.
@@ -89,6 +89,8 @@ pub fn choose(items: [Item], gap: Int = 0) -> Choice fails Problem {
     result.total == worth(items, result.picks) and is_unbeaten(items, gap, result.total)
   }
 
+  claim if succeeds { wins_ties(items, gap, result.picks) }
+
   // Nobody arrives before an earlier pick has cleared out. This doesn't depend on `clash`.
   claim if succeeds {
     every at, later in result.picks {
@@ -119,6 +121,7 @@ pub fn choose(items: [Item], gap: Int = 0) -> Choice fails Problem {
   picks = route.map(at => order[at])
   proof route_is_allowed(items, order, gap, stops, route, picks)
   proof no_set_beats_ahead(items, order, gap, stops, ahead)
+  proof set_wins_ties(items, order, gap, stops, route, picks)
 
   losses = routes.losses(stops, ahead)
   prove every at, loss in losses { is_loss(items, gap, ahead[0], order[at], loss) } by {
@@ -232,6 +235,24 @@ pub spec fn is_unbeaten(items: [Item], gap: Int, total: Int) -> Bool {
   opaque
   every other: Selection {
     if is_allowed(items, gap, other.set) { worth(items, other.set) <= total }
+  }
+}
+
+// Whether `set` beats each other allowed set of the same worth, by having the earliest item that
+// the two don't share.
+pub spec fn wins_ties(items: [Item], gap: Int, set: [Int]) -> Bool {
+  opaque
+  every other: Selection {
+    if is_allowed(items, gap, other.set) and worth(items, other.set) == worth(items, set) {
+      has_first_difference(items, set, other.set)
+    }
+  }
+}
+
+// Whether each item that only `other` has comes after one that only `set` has.
+pub spec fn has_first_difference(items: [Item], set: [Int], other: [Int]) -> Bool {
+  every theirs in other {
+    set.has(theirs) or any ours in set { comes_before(items, ours, theirs) and not other.has(ours) }
   }
 }
 

@@ -70,6 +70,7 @@ pub fn best_ahead(stops: [Stop]) -> List<Gain> {
 pub fn best_route(stops: [Stop], ahead: [Gain]) -> List<Size> {
   proved require is_row(stops), is_best_ahead(stops, ahead)
   claim is_route(stops, result, 0, stops.size) and gain(stops, result) == ahead[0]
+  claim wins_route_ties(stops, result)
 
   // This passes every stop, even those that are jumped over, so that `stet add` can see it ends.
   var route = List<Size>(), landing: Size = 0
@@ -77,6 +78,7 @@ pub fn best_route(stops: [Stop], ahead: [Gain]) -> List<Size> {
     // The route so far is a legal one, and can still be finished as a best one.
     invariant at <= landing <= stops.size and is_route(stops, route, 0, landing)
     invariant gain(stops, route) + ahead[landing] == ahead[0]
+    invariant route + eager_route(stops, ahead, landing) == eager_route(stops, ahead, 0)
 
     if at < landing { continue }
     if stop.freedom is not :barred and ahead[at] == stop.value + ahead[stop.next] {
@@ -87,6 +89,7 @@ pub fn best_route(stops: [Stop], ahead: [Gain]) -> List<Size> {
     }
   }
 
+  proof eager_route_wins_ties(stops, ahead, route)
   route
 }
 
@@ -183,6 +186,25 @@ pub spec fn gain(stops: [Stop], taken: [Int]) -> Int {
 }
 
 pub spec data Route { taken: List<Int> }
+
+// Whether `taken` has the earliest stop that it doesn't share with any other route that gains as
+// much.
+pub spec fn wins_route_ties(stops: [Stop], taken: [Int]) -> Bool {
+  opaque
+  every other: Route {
+    if is_route(stops, other.taken, 0, stops.size)
+        and gain(stops, other.taken) == gain(stops, taken) {
+      parts_first(taken, other.taken)
+    }
+  }
+}
+
+// Whether each stop that only `other` takes comes after one that only `taken` does.
+pub spec fn parts_first(taken: [Int], other: [Int]) -> Bool {
+  every theirs in other {
+    taken.has(theirs) or any ours in taken { ours < theirs and not other.has(ours) }
+  }
+}
 
 // Whether the best whole route that takes stop `at` gains `best - loss`. None means that no route
 // takes it.

@@ -191,3 +191,50 @@ proof fn tables_give_loss(stops: [Stop], ahead: [Total], behind: [Total?], at: I
     }
   }
 }
+
+// The route from position `from` that takes a stop whenever that costs nothing.
+spec fn eager_route(stops: [Stop], ahead: [Total], from: Int) -> [Int] {
+  require is_best_ahead(stops, ahead), 0 <= from <= stops.size
+  decreases stops.size - from
+  claim every at in result { from <= at }
+
+  stop = stops.get(from) else return []
+  if stop.freedom is not :barred and ahead[from] == stop.value + ahead[stop.next] {
+    [from] + eager_route(stops, ahead, stop.next)
+  } else {
+    eager_route(stops, ahead, from + 1)
+  }
+}
+
+// Another best route can't take a stop that the eager one skips, so where the two first part, it's
+// the eager one that takes.
+proof fn eager_route_parts_first(stops: [Stop], ahead: [Total], other: [Int], from: Int) {
+  require is_row(stops), is_best_ahead(stops, ahead), 0 <= from <= stops.size
+  require is_route(stops, other, from, stops.size), gain(stops, other) == ahead[from]
+  decreases stops.size - from
+  claim parts_first(eager_route(stops, ahead, from), other)
+
+  if from == stops.size { return }
+  first_move(stops, other, from)
+  stop = stops[from]
+  if other.size > 0 and other[0] == from {
+    no_route_beats_ahead(stops, ahead, other[1..], stop.next)
+    eager_route_parts_first(stops, ahead, other[1..], stop.next)
+  } else if stop.freedom is :barred or ahead[from] != stop.value + ahead[stop.next] {
+    eager_route_parts_first(stops, ahead, other, from + 1)
+  }
+}
+
+proof fn eager_route_wins_ties(stops: [Stop], ahead: [Total], taken: [Int]) {
+  require is_row(stops), is_best_ahead(stops, ahead)
+  require taken == eager_route(stops, ahead, 0), gain(stops, taken) == ahead[0]
+  claim wins_route_ties(stops, taken)
+
+  prove every other: Route {
+    if is_route(stops, other.taken, 0, stops.size) and gain(stops, other.taken) == ahead[0] {
+      parts_first(taken, other.taken)
+    }
+  } by {
+    eager_route_parts_first(stops, ahead, other.taken, 0)
+  }
+}

@@ -78,6 +78,48 @@ proof fn no_set_beats_ahead(items: [Item], order: [Size], gap: Int, stops: [Stop
   }
 }
 
+proof fn set_wins_ties(
+  items: [Item],
+  order: [Size],
+  gap: Int,
+  stops: [Stop],
+  taken: [Int],
+  set: [Int],
+) {
+  require stands_for(stops, items, order, gap), every index in 0..items.size { order.has(index) }
+  require routes.wins_route_ties(stops, taken), worth(items, set) == gain(stops, taken)
+  require set.size == taken.size
+  require every i, at in taken { 0 <= at < order.size and set[i] == order[at] }
+  claim wins_ties(items, gap, set)
+
+  prove every other: Selection {
+    if is_allowed(items, gap, other.set) and worth(items, other.set) == worth(items, set) {
+      has_first_difference(items, set, other.set)
+    }
+  } by {
+    allowed_is_route(items, order, gap, stops, other.set)
+    rival = Route { taken: route_of(order, other.set) }
+    same_first_difference(items, order, taken, set, rival.taken, other.set)
+  }
+}
+
+// Stops are in time order, so an earlier stop is an earlier item.
+proof fn same_first_difference(
+  items: [Item],
+  order: [Size],
+  taken: [Int],
+  set: [Int],
+  other_taken: [Int],
+  other: [Int],
+) {
+  require is_in_time_order(items, order), every index in other { order.has(index) }
+  require every at in taken { 0 <= at < order.size }
+  require every at, index in order { set.has(index) == taken.has(at) }
+  require every at, index in order { other.has(index) == other_taken.has(at) }
+  require routes.parts_first(taken, other_taken)
+  claim has_first_difference(items, set, other)
+}
+
 proof fn route_loss_is_loss(
   items: [Item],
   order: [Size],

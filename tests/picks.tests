@@ -41,6 +41,11 @@ test "a tie goes to the earlier start, then the earlier end, then the item liste
   expect choose([span(0, 4, 5), span(0, 4, 5)]).picks == [0]
 }
 
+test "a tie between sets is settled by the first item that they don't share, whatever their sizes" {
+  expect choose([span(0, 1, 1), span(2, 4, 1), span(4, 6, 1), span(1, 6, 2)]).picks == [0, 3]
+  expect choose([span(0, 1, 1), span(2, 4, 1), span(4, 6, 1), span(3, 6, 2)]).picks == [0, 1, 2]
+}
+
 test "the most extreme numbers don't overflow" {
   items = [span(lowest, lowest, highest), span(-1, 0, highest), span(highest, highest, highest)]
   choice = choose(items, gap: highest)
