@@ -12,6 +12,6 @@
 2. Every required item is picked.
 3. The total is what the picks are worth, and no clash-free set with the required items is worth more. Of two that tie, the one with the earliest item that they don't share wins.
 4. Every item that isn't picked is rejected once, with exactly the picks that are in its way.
-5. A rejected item's loss is what solving again with it required would show.
+5. A rejected item's loss is what solving again with it required would show. With that much more value it ties, with less it still loses, and with more it wins.
 6. Required items that clash are all reported in one failure, each once and grouped with just those that it's linked to, and no other item is blamed.
 7. Sound input is never refused, and no input causes a panic or an overflow.

@@ -74,12 +74,12 @@ These are proved for every input, given that the standard library keeps its own 
 - If another such set is worth the same, the picks have the earliest item that the two don't share.
 - Every other item is rejected once, in time order, and its blockers are exactly the picks that clash with it, in time order.
 - A rejected item's loss is what solving again with it required would show, and is `none` exactly when that would fail.
+- If a loser's value rises by less than its loss, it still loses, and its loss falls by that much. With just its loss it ties, and with any more it's picked. If its loss is `none`, no rise helps. This is about raising one item at a time, to a value that fits in an Int.
 - A call fails exactly when its input has one of the three faults above, and the fault that it names is real. If there are several, it names the first.
 - In a `:required_clash`, every two required items that clash share a group, and each item in a group is required and clashes with another there. Clashes link all of a group, so unrelated ones are kept apart. No item is named twice, and the groups and their items are in time order.
 - A call always ends, and never panics or overflows, though it could run out of memory. `stet add` checks this too, and has no guard or loop to warn you of.
 
 ## What's only tested
 
-- That a loser ties once its value rises by its loss, and wins with one more.
 - The wording of the messages.
 - Speed: [test/large.stet](test/large.stet) runs a million items in three shapes. Memory was measured by hand.

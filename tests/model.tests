@@ -1,5 +1,5 @@
 // Compares the package with a model that tries every subset.
-import bestspans { Item, choose }
+import bestspans { Choice, Item, choose }
 import random
 
 // Two items clash if each starts before the other's turnaround is over.
@@ -113,18 +113,47 @@ test "solving again with a rejected item required shows its loss" {
   }
 }
 
-test "a loser ties once its value rises by its loss, and wins with one more" {
-  items = crowded_items(u64(each(0..4)), 120, 1_000_000)
-  choice = choose(items, gap: 1)
-  for rejection in choice.rejected {
-    var raised = copy items
-    raised[rejection.item].value += Int(rejection.loss else panic("nothing is required"))
-    tied = choose(raised, gap: 1)
-    expect tied.total == choice.total
-    expect tied.rejected.all(other => other.item != rejection.item or other.loss == 0)
+// Makes each required item optional if it clashes with a required one that's listed before it.
+fn without_required_clashes(take items: List<Item>, gap: Int) -> List<Item> {
+  for index in 0..items.size {
+    if items[..index].any(other => other.is_required and clash(other, items[index], gap)) {
+      items[index].is_required = false
+    }
+  }
 
-    raised[rejection.item].value += 1
-    won = choose(raised, gap: 1)
-    expect won.picks.has(rejection.item) and won.total == choice.total + 1
+  items
+}
+
+fn choose_after_rise(items: [Item], gap: Int, index: Size, rise: i128) -> Choice {
+  var raised = copy items
+  raised[index].value = Int(raised[index].value + rise)
+  choose(raised, gap)
+}
+
+test "a loser ties once its value rises by its loss, wins with one more, and loses with one less" {
+  gap = each(0, 1, 4)
+  required_one_in = u32(each(1_000_000, 15))
+  items = without_required_clashes(crowded_items(u64(each(0..4)), 120, required_one_in), gap)
+  choice = choose(items, gap)
+  for rejection in choice.rejected {
+    index = rejection.item
+    loss = rejection.loss else {
+      hopeless = choose_after_rise(items, gap, index, 1_000_000)
+      expect hopeless.picks == choice.picks and hopeless.total == choice.total
+      continue
+    }
+
+    if loss > 0 {
+      short = choose_after_rise(items, gap, index, loss - 1)
+      expect short.picks == choice.picks
+      expect short.rejected.any(other => other.item == index and other.loss == 1)
+    }
+
+    tied = choose_after_rise(items, gap, index, loss)
+    expect tied.total == choice.total
+    expect tied.rejected.all(other => other.item != index or other.loss == 0)
+
+    won = choose_after_rise(items, gap, index, loss + 1)
+    expect won.picks.has(index) and won.total == choice.total + 1
   }
 }
