@@ -1,0 +1,136 @@
+// How the best sets change when one item is required, or is worth more.
+
+part of proved
+
+proof fn same_sets(items: [Item], insisting: [Item], gap: Int, index: Int, set: [Int]) {
+  require also_requires(insisting, items, index)
+  claim is_allowed(insisting, gap, set) == (is_allowed(items, gap, set) and set.has(index))
+  claim worth(insisting, set) == worth(items, set)
+}
+
+proof fn best_again(
+  items: [Item],
+  insisting: [Item],
+  gap: Int,
+  best: Int,
+  index: Int,
+  loss: Total?,
+  again: Selection,
+) {
+  require also_requires(insisting, items, index), is_loss(items, gap, best, index, loss)
+  require is_allowed(insisting, gap, again.set),
+    is_unbeaten(insisting, gap, worth(insisting, again.set))
+  claim loss is some(lost) and worth(insisting, again.set) == best - lost
+
+  // The second answer was allowed the first time, so it's worth at most `best - loss`.
+  same_sets(items, insisting, gap, index, again.set)
+
+  // The set that's worth exactly that is still allowed, so the second answer is worth no less.
+  prove every other: Selection {
+    if is_allowed(items, gap, other.set) and other.set.has(index) {
+      worth(items, other.set) <= worth(insisting, again.set)
+    }
+  } by {
+    same_sets(items, insisting, gap, index, other.set)
+  }
+}
+
+proof fn solvable_again(items: [Item], insisting: [Item], gap: Int, index: Int, total: Int) {
+  require also_requires(insisting, items, index),
+    is_sound(items, gap),
+    has_set_with(items, gap, index, total)
+  claim is_solvable(insisting, gap)
+
+  // Some clash-free set has all the required items, so no two of them clash.
+  prove every other: Selection {
+    if is_allowed(items, gap, other.set) and other.set.has(index) { is_solvable(insisting, gap) }
+  } by {
+    same_sets(items, insisting, gap, index, other.set)
+  }
+}
+
+proof fn raised_sets(items: [Item], raised: [Item], gap: Int, index: Int, rise: Int, set: [Int]) {
+  require raises(raised, items, index, rise)
+  claim is_allowed(raised, gap, set) == is_allowed(items, gap, set)
+  claim if is_allowed(items, gap, set) {
+    worth(raised, set) == worth(items, set) + if set.has(index) { rise } else { 0 }
+  }
+
+  raised_worth(items, raised, index, rise, set)
+}
+
+proof fn raised_worth(items: [Item], raised: [Item], index: Int, rise: Int, set: [Int]) {
+  require raises(raised, items, index, rise)
+  decreases set.size
+  claim if every j in 0..set.size {
+    every i in 0..j { set[i] != set[j] }
+  } {
+    worth(raised, set) == worth(items, set) + if set.has(index) { rise } else { 0 }
+  }
+
+  if set.size > 0 {
+    raised_worth(items, raised, index, rise, set[..set.size - 1])
+  }
+}
+
+proof fn best_after_rise(
+  items: [Item],
+  raised: [Item],
+  gap: Int,
+  index: Int,
+  rise: Int,
+  loss: Total?,
+  before: Selection,
+  after: Selection,
+) {
+  best = worth(items, before.set)
+  best_now = worth(raised, after.set)
+
+  require raises(raised, items, index, rise), is_loss(items, gap, best, index, loss)
+  require is_allowed(items, gap, before.set),
+    is_unbeaten(items, gap, best),
+    not before.set.has(index)
+  require is_allowed(raised, gap, after.set), is_unbeaten(raised, gap, best_now)
+
+  claim if loss is some(lost) and rise >= lost {
+    best_now == best + (rise - lost) and (after.set.has(index) or rise == lost)
+  } else {
+    best_now == best and not after.set.has(index)
+  }
+
+  raised_sets(items, raised, gap, index, rise, before.set)
+  raised_sets(items, raised, gap, index, rise, after.set)
+  prove every other: Selection {
+    if is_allowed(items, gap, other.set) and other.set.has(index) {
+      worth(items, other.set) + rise <= best_now
+    }
+  } by {
+    raised_sets(items, raised, gap, index, rise, other.set)
+  }
+}
+
+proof fn loss_after_rise(
+  items: [Item],
+  raised: [Item],
+  gap: Int,
+  index: Int,
+  rise: Int,
+  best: Int,
+  before: Total?,
+  after: Total?,
+) {
+  require raises(raised, items, index, rise)
+  require is_loss(items, gap, best, index, before), is_loss(raised, gap, best, index, after)
+  claim is_less_by(after, before, rise)
+
+  prove every other: Selection {
+    is_allowed(raised, gap, other.set) == is_allowed(items, gap, other.set)
+      and if is_allowed(items, gap, other.set) and other.set.has(index) {
+        worth(raised, other.set) == worth(items, other.set) + rise
+      } else {
+        true
+      }
+  } by {
+    raised_sets(items, raised, gap, index, rise, other.set)
+  }
+}
