@@ -72,6 +72,7 @@ These are proved for every input, given that the standard library keeps its own 
 - The picks never clash, include every required item, and are in time order.
 - The total is what the picks are worth, and no clash-free set with the required items is worth more.
 - If another such set is worth the same, the picks have the earliest item that the two don't share.
+- An item worth 0 or more is only rejected if a pick is in its way, and one worth less is only picked if it's required.
 - Every other item is rejected once, in time order, and its blockers are exactly the picks that clash with it, in time order.
 - A rejected item's loss is what solving again with it required would show, and is `none` exactly when that would fail.
 - If a loser's value rises by less than its loss, it still loses, and its loss falls by that much. With just its loss it ties, and with any more it's picked. If its loss is `none`, no rise helps. This is about raising one item at a time, to a value that fits in an Int.

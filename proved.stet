@@ -5,7 +5,7 @@ part lemmas/changes
 
 import ./bestspans {
   Choice, Item, Rejection, Selection, choose, has_set_with, is_allowed, is_loss, is_solvable,
-  is_unbeaten, worth, Total,
+  is_unbeaten, wins_ties, worth, Total,
 }
 import ./clashes { required_clash }
 import ./timeline { clash, is_sound }
@@ -65,6 +65,30 @@ pub proof fn the_loss_is_what_it_needs(
         loss_after_rise(items, raised, gap, loser.item, rise, first.total, loser.loss, again.loss)
       }
     }
+  }
+}
+
+// Nobody is turned away for nothing: a loser has a pick in its way, unless it would be a cost.
+pub proof fn an_item_that_fits_is_picked(items: [Item], gap: Int, at: Size) {
+  claim if choose(items, gap) returns choice and choice.rejected.get(at) is some(loser) {
+    not loser.blockers().is_empty() or items[loser.item].value < 0
+  }
+
+  if choose(items, gap) returns choice and choice.rejected.get(at) is some(loser) {
+    if loser.blockers().is_empty() {
+      left_out_is_a_cost(items, gap, Selection { set: choice.picks }, loser.item)
+    }
+  }
+}
+
+// Nobody is made to bear a cost that they didn't ask for.
+pub proof fn a_cost_is_only_picked_if_required(items: [Item], gap: Int, at: Size) {
+  claim if choose(items, gap) returns choice and choice.picks.get(at) is some(pick) {
+    items[pick].value >= 0 or items[pick].is_required
+  }
+
+  if choose(items, gap) returns choice and at < choice.picks.size {
+    optional_pick_is_no_cost(items, gap, Selection { set: choice.picks }, at)
   }
 }
 

@@ -1,4 +1,4 @@
-// How the best sets change when one item is required, or is worth more.
+// What changes when one item is required, is worth more, or is added to a set or dropped from it.
 
 part of proved
 
@@ -133,4 +133,27 @@ proof fn loss_after_rise(
   } by {
     raised_sets(items, raised, gap, index, rise, other.set)
   }
+}
+
+// If the item weren't a cost, adding it would make a set that's worth more, or that wins the tie.
+proof fn left_out_is_a_cost(items: [Item], gap: Int, best: Selection, index: Int) {
+  require is_allowed(items, gap, best.set), is_unbeaten(items, gap, worth(items, best.set))
+  require wins_ties(items, gap, best.set), 0 <= index < items.size, not best.set.has(index)
+  require every pick in best.set { not clash(items[index], items[pick], gap) }
+  claim items[index].value < 0
+
+  larger = Selection { set: best.set + [index] }
+  prove is_allowed(items, gap, larger.set)
+  prove worth(items, larger.set) == worth(items, best.set) + items[index].value
+}
+
+// If an optional pick were a cost, dropping it would make a set that's worth more.
+proof fn optional_pick_is_no_cost(items: [Item], gap: Int, best: Selection, at: Int) {
+  require is_allowed(items, gap, best.set), is_unbeaten(items, gap, worth(items, best.set))
+  require 0 <= at < best.set.size
+  claim items[best.set[at]].value >= 0 or items[best.set[at]].is_required
+
+  smaller = Selection { set: best.set.without(at) }
+  prove items[best.set[at]].is_required or is_allowed(items, gap, smaller.set)
+  prove worth(items, smaller.set) == worth(items, best.set) - items[best.set[at]].value
 }
