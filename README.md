@@ -83,4 +83,4 @@ These are proved for every input, given that the standard library keeps its own 
 ## What's only tested
 
 - The wording of the messages.
-- Speed: [test/large.stet](test/large.stet) runs a million items in three shapes. Memory was measured by hand.
+- Speed: [test/large.stet](test/large.stet) runs a million items in five shapes. Memory was measured by hand.

@@ -33,6 +33,35 @@ fn all_are_required_and_clash() {
   panic("the clash wasn't reported")
 }
 
+fn all_are_required_and_clash_in_pairs() {
+  items = List.filled_by(count, i => {
+    Item { start: i / 2, end: i / 2 + 1, value: 1, is_required: true }
+  })
+
+  _ = choose(items) catch e {
+    :required_clash(groups) = e else panic("the wrong problem was reported")
+    verify(groups.size == count / 2 and groups.all(group => group.size == 2), "the pairs are apart")
+    return
+  }
+
+  panic("the clashes weren't reported")
+}
+
+// Half the items are required, and each of the others would jump over all of them.
+fn required_items_bar_every_loser() {
+  half = count / 2
+  choice = choose(List.filled_by(count, i => {
+    if i < half {
+      Item { start: i, end: i + 1, value: 1, is_required: true }
+    } else {
+      Item { start: -1, end: half, value: count }
+    }
+  }))
+
+  verify(choice.total == half and choice.rejected.size == half, "the required items stay")
+  verify(choice.rejected.all(each => each.loss is none), "no value would help")
+}
+
 fn scattered_items_are_solved_again() {
   var rng = random.new(1)
   var items = List.filled_by(count, _ => {
@@ -49,5 +78,7 @@ fn scattered_items_are_solved_again() {
 fn main() {
   every_pick_blocks_every_loser()
   all_are_required_and_clash()
+  all_are_required_and_clash_in_pairs()
+  required_items_bar_every_loser()
   scattered_items_are_solved_again()
 }
