@@ -127,6 +127,7 @@ fn best_behind(stops: [Stop]) -> List<Gain?> {
   var behind = List<Gain?>.filled(stops.size + 1, none)
   behind[0] = 0
   for at, stop in stops {
+    // Each entry counts every move so far that lands on it, and some route really gains that much.
     invariant every k in 0..at {
       covers_moves(stops[k], behind[k], behind[stops[k].next], behind[k + 1])
     }

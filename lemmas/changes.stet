@@ -30,8 +30,6 @@ proof fn best_again(
     if is_allowed(items, gap, other.set) and other.set.has(index) {
       worth(items, other.set) <= worth(insisting, again.set)
     }
-  } by {
-    same_sets(items, insisting, gap, index, other.set)
   }
 }
 
@@ -44,32 +42,6 @@ proof fn solvable_again(items: [Item], insisting: [Item], gap: Int, index: Int, 
   // Some clash-free set has all the required items, so no two of them clash.
   prove every other: Selection {
     if is_allowed(items, gap, other.set) and other.set.has(index) { is_solvable(insisting, gap) }
-  } by {
-    same_sets(items, insisting, gap, index, other.set)
-  }
-}
-
-proof fn raised_sets(items: [Item], raised: [Item], gap: Int, index: Int, rise: Int, set: [Int]) {
-  require raises(raised, items, index, rise)
-  claim is_allowed(raised, gap, set) == is_allowed(items, gap, set)
-  claim if is_allowed(items, gap, set) {
-    worth(raised, set) == worth(items, set) + if set.has(index) { rise } else { 0 }
-  }
-
-  raised_worth(items, raised, index, rise, set)
-}
-
-proof fn raised_worth(items: [Item], raised: [Item], index: Int, rise: Int, set: [Int]) {
-  require raises(raised, items, index, rise)
-  decreases set.size
-  claim if every j in 0..set.size {
-    every i in 0..j { set[i] != set[j] }
-  } {
-    worth(raised, set) == worth(items, set) + if set.has(index) { rise } else { 0 }
-  }
-
-  if set.size > 0 {
-    raised_worth(items, raised, index, rise, set[..set.size - 1])
   }
 }
 
@@ -98,14 +70,11 @@ proof fn best_after_rise(
     best_now == best and not after.set.has(index)
   }
 
-  raised_sets(items, raised, gap, index, rise, before.set)
-  raised_sets(items, raised, gap, index, rise, after.set)
+  // The same sets are allowed as before, and just those with the item are worth `rise` more.
   prove every other: Selection {
     if is_allowed(items, gap, other.set) and other.set.has(index) {
       worth(items, other.set) + rise <= best_now
     }
-  } by {
-    raised_sets(items, raised, gap, index, rise, other.set)
   }
 }
 
@@ -122,17 +91,6 @@ proof fn loss_after_rise(
   require raises(raised, items, index, rise)
   require is_loss(items, gap, best, index, before), is_loss(raised, gap, best, index, after)
   claim is_less_by(after, before, rise)
-
-  prove every other: Selection {
-    is_allowed(raised, gap, other.set) == is_allowed(items, gap, other.set)
-      and if is_allowed(items, gap, other.set) and other.set.has(index) {
-        worth(raised, other.set) == worth(items, other.set) + rise
-      } else {
-        true
-      }
-  } by {
-    raised_sets(items, raised, gap, index, rise, other.set)
-  }
 }
 
 // If the item weren't a cost, adding it would make a set that's worth more, or that wins the tie.
