@@ -72,15 +72,20 @@ These are proved for every input, given that the standard library keeps its own 
 - The picks never clash, include every required item, and are in time order.
 - The total is what the picks are worth, and no clash-free set with the required items is worth more.
 - If another such set is worth the same, the picks have the earliest item that the two don't share.
+- Every item that isn't picked is rejected once, in time order, and its blockers are exactly the picks that clash with it, in time order.
 - An item worth 0 or more is only rejected if a pick is in its way, and one worth less is only picked if it's required.
-- Every other item is rejected once, in time order, and its blockers are exactly the picks that clash with it, in time order.
 - A rejected item's loss is what solving again with it required would show, and is `none` exactly when that would fail.
 - If a loser's value rises by less than its loss, it still loses, and its loss falls by that much. With just its loss it ties, and with any more it's picked. If its loss is `none`, no rise helps. This is about raising one item at a time, to a value that fits in an Int.
 - A call fails exactly when its input has one of the three faults above, and the fault that it names is real. If there are several, it names the first.
 - In a `:required_clash`, every two required items that clash share a group, and each item in a group is required and clashes with another there. Clashes link all of a group, so unrelated ones are kept apart. No item is named twice, and the groups and their items are in time order.
-- A call always ends, and never panics or overflows, though it could run out of memory. `stet add` checks this too, and has no guard or loop to warn you of.
+- A call always ends, and never panics or overflows, though it could run out of memory. Nothing else that you can call in the package panics or hangs either.
+
+The proofs stop at what `choose` returns. They say nothing of time or memory, or of the demo. No rule depends on a check at run time: the few bounds and overflow checks that remain in the code are proved never to fail.
 
 ## What's only tested
 
 - The wording of the messages.
 - Speed: [test/large.stet](test/large.stet) runs a million items in five shapes. Memory was measured by hand.
+- The example above, and that `stet add` has no guard or loop to warn of: [test/newcomer.sh](test/newcomer.sh) tries both in a new project.
+
+The tests also compare `choose` with a model that tries every subset, and shares no code with it or its claims.

@@ -9,6 +9,9 @@ pub module
 must not panic
 must terminate
 
+// README.md calls the claims proved, so none may become a `tested claim`.
+must be proved
+
 part lemmas/sets
 
 import ./clashes { is_clash_report, required_clash }
