@@ -26,3 +26,16 @@ awk '/^That prints:/ { inside = 1; next } inside && /^[^ ]/ { exit } inside && s
 
 stet run src/main.stet > printed.txt 2> said.txt || fail "README.md's example doesn't run" said.txt
 diff promised.txt printed.txt
+
+# Runs the example with the values in $1 in place of its own.
+cp src/main.stet example.txt
+run_with() {
+  awk -v values="$1" 'BEGIN { split(values, value) }
+    /Item \{/ { sub(/value: [0-9]+/, "value: " value[++at]) } { print }' example.txt > src/main.stet
+  stet run src/main.stet 2> said.txt || fail "the example doesn't run with values $1" said.txt
+}
+
+# A loser that's given as much more as the example tells it is then kept.
+more=$(grep '^New York Times [a-z]' printed.txt | tr -cd 0-9)
+run_with "$((9 + more)) 5 6" > raised.txt
+grep -qx "keep New York Times" raised.txt || fail "New York Times still loses with $more more:" raised.txt
