@@ -35,7 +35,18 @@ run_with() {
   stet run src/main.stet 2> said.txt || fail "the example doesn't run with values $1" said.txt
 }
 
-# A loser that's given as much more as the example tells it is then kept.
-more=$(grep '^New York Times [a-z]' printed.txt | tr -cd 0-9)
-run_with "$((9 + more)) 5 6" > raised.txt
-grep -qx "keep New York Times" raised.txt || fail "New York Times still loses with $more more:" raised.txt
+# The example's phrases, in the order of its items.
+phrase() { echo "New York Times,New York,Times Square" | cut -d, -f"$1"; }
+
+# A loser that's given as much more as the example tells it is then kept. These values make losers
+# that would lose a tie, have lost one, would win one, and are a cost.
+for values in "9 5 6" "11 5 6" "12 5 6" "1 5 -6"; do
+  run_with "$values" > advice.txt
+  for at in 1 2 3; do
+    name=$(phrase "$at")
+    if grep -qx "keep $name" advice.txt; then continue; fi
+    more=$(grep "^$name [a-z]" advice.txt | tr -cd 0-9)
+    run_with "$(echo "$values" | awk -v at="$at" -v more="$more" '{ $at += more; print }')" > raised.txt
+    grep -qx "keep $name" raised.txt || fail "of $values, $name still loses with $more more:" raised.txt
+  done
+done
