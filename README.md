@@ -24,7 +24,9 @@ fn main() {
   for pick in choice.picks { Console.print("keep {phrases[pick]}") }
   for rejection in choice.rejected {
     blockers = rejection.blockers().map(pick => phrases[pick]).join(" and ")
-    need = if rejection.loss is some(loss) { "needs {loss} more" } else { "can't win" }
+
+    // The loss is what it takes to tie, so one more is sure to win.
+    need = if rejection.loss is some(loss) { "would win with {loss + 1} more" } else { "can't win" }
     Console.print("{phrases[rejection.item]} {need} against {blockers}")
   }
 }
@@ -34,7 +36,7 @@ That prints:
 
     keep New York
     keep Times Square
-    New York Times needs 2 more against New York and Times Square
+    New York Times would win with 3 more against New York and Times Square
 
 [demo/main.stet](demo/main.stet) books a hall, with a turnaround time and a required booking.
 
