@@ -14,3 +14,8 @@ test "the demo prints the day's bookings, and why the others lost" {
     "Wedding clashes with Council: no fee would help",
   ]
 }
+
+test "a request that costs money, with nothing in its way, isn't said to clash" {
+  choice = bestspans.choose([Item { start: 0, end: 1, value: -7 }])
+  expect explain(choice.rejected[0]) == "Yoga would lose money: $7 more would tie"
+}

@@ -50,3 +50,7 @@ for values in "9 5 6" "11 5 6" "12 5 6" "1 5 -6"; do
     grep -qx "keep $name" raised.txt || fail "of $values, $name still loses with $more more:" raised.txt
   done
 done
+
+# A cost can lose with no pick in its way.
+run_with "1 5 -6" > cost.txt
+grep -qx "Times Square would win with 7 more" cost.txt || fail "a cost is badly explained:" cost.txt
