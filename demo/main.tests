@@ -15,7 +15,10 @@ test "the demo prints the day's bookings, and why the others lost" {
   ]
 }
 
-test "a request that costs money, with nothing in its way, isn't said to clash" {
-  choice = bestspans.choose([Item { start: 0, end: 1, value: -7 }])
-  expect explain(choice.rejected[0]) == "Yoga would lose money: $7 more would tie"
+test "a loser gets a whole sentence, however many picks are in its way" {
+  reasons = ["would lose money", "clashes with Craft fair", "clashes with Craft fair and Toddlers"]
+  count = each(0..reasons.size)
+  rivals = List.filled_by(count, i => Item { start: i, end: i + 1, value: 0 })
+  choice = bestspans.choose([Item { start: 0, end: 9, value: -7 }] + rivals)
+  expect explain(choice.rejected[0]) == "Yoga {reasons[count]}: $7 more would tie"
 }

@@ -51,6 +51,12 @@ for values in "9 5 6" "11 5 6" "12 5 6" "1 5 -6"; do
   done
 done
 
-# A cost can lose with no pick in its way.
-run_with "1 5 -6" > cost.txt
-grep -qx "Times Square would win with 7 more" cost.txt || fail "a cost is badly explained:" cost.txt
+# A loser gets a whole sentence, however many picks are in its way, and whether or not it has a loss.
+for values in "9 5 6" "1 5 -6" "9 5,is_required:true 6"; do run_with "$values"; done > explained.txt
+grep -v '^keep ' explained.txt > losers.txt
+diff - losers.txt <<'END'
+New York Times would win with 3 more against New York and Times Square
+New York Times would win with 5 more against New York
+Times Square would win with 7 more
+New York Times can't win against New York and Times Square
+END
