@@ -24,10 +24,11 @@ fn main() {
   for pick in choice.picks { Console.print("keep {phrases[pick]}") }
   for rejection in choice.rejected {
     blockers = rejection.blockers().map(pick => phrases[pick]).join(" and ")
+    against = if blockers.is_empty() { "" } else { " against {blockers}" }
 
     // The loss is what it takes to tie, so one more is sure to win.
     need = if rejection.loss is some(loss) { "would win with {loss + 1} more" } else { "can't win" }
-    Console.print("{phrases[rejection.item]} {need} against {blockers}")
+    Console.print("{phrases[rejection.item]} {need}{against}")
   }
 }
 ```

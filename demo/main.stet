@@ -25,8 +25,9 @@ fn Request.item(self) -> Item {
 
 fn explain(rejection: Rejection) -> Text {
   blockers = rejection.blockers().map(pick => requests[pick].name).join(" and ")
+  reason = if blockers.is_empty() { "would lose money" } else { "clashes with {blockers}" }
   remedy = if rejection.loss is some(loss) { "${loss} more would tie" } else { "no fee would help" }
-  "{requests[rejection.item].name} clashes with {blockers}: {remedy}"
+  "{requests[rejection.item].name} {reason}: {remedy}"
 }
 
 fn main() {
