@@ -45,3 +45,13 @@ test "a problem reads as a sentence" {
   expect "{Problem.ends_before_start(3)}" == "item 3 ends before it starts"
   expect "{Problem.required_clash([[1, 4], [5, 0]])}" == "required items clash: 1, 4; 5, 0"
 }
+
+test "a clash's message has every group and every item, however many" (drawn: List<List<Size>>) {
+  // A real report has a group, and each group has at least two items.
+  groups = drawn.filter(group => group.size >= 2)
+  if groups.is_empty() { return }
+
+  message = "{Problem.required_clash(groups)}"
+  lists = message.trim_prefix("required items clash: ").split_text("; ")
+  expect lists.map(list => "[{list}]") == groups.map(group => "{group}")
+}
