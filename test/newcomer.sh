@@ -3,9 +3,9 @@
 set -eu
 
 package=$PWD
-project=$(mktemp -d)
-trap 'rm -rf "$project"' EXIT
-cd "$project"
+scratch=$(mktemp -d)
+trap 'rm -rf "$scratch"' EXIT
+cd "$scratch"
 
 fail() {
   echo "$1" >&2
@@ -13,9 +13,27 @@ fail() {
   exit 1
 }
 
-stet new . tool empty > said.txt 2>&1 || fail "couldn't create a project" said.txt
-stet add "$package" local/bestspans > said.txt 2>&1 || fail "couldn't add the package" said.txt
-if grep -Eiq 'unproved|not proved|panic|terminate' said.txt; then
+# Adds the package in folder $1 under the name $2, and says whether that warned of a guard or a loop.
+adding_warns() {
+  stet add "$1" "$2" > said.txt 2>&1 || fail "couldn't add $2" said.txt
+  grep -Eiq 'unproved|not proved|panic|terminate' said.txt
+}
+
+# A toolchain could reword those warnings, so first see that packages which deserve them are caught.
+for body in 'xs[0]' 'while xs.size == 7 {}\n  0'; do
+  (
+    cd "$(mktemp -d "$scratch/control.XXXXXX")"
+    { stet new flawed package empty && stet new user tool empty; } > said.txt 2>&1 ||
+      fail "couldn't create a flawed package and its user" said.txt
+    printf 'pub module\n\npub fn f(xs: [Int]) -> Int {\n  %b\n}\n' "$body" > flawed/flawed.stet
+    cd user
+    adding_warns ../flawed local/flawed || fail "this script misses the warning for $body" said.txt
+  )
+done
+
+stet new project tool empty > said.txt 2>&1 || fail "couldn't create a project" said.txt
+cd project
+if adding_warns "$package" local/bestspans; then
   fail "README.md says that a call ends and never panics, but adding the package warns:" said.txt
 fi
 
