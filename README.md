@@ -88,7 +88,7 @@ The proofs stop at what `choose` returns. They say nothing of time or memory, or
 ## What's only tested
 
 - The wording of the messages.
-- Speed: [test/large.stet](test/large.stet) runs a million items in five shapes. Memory was measured by hand.
+- Speed: [test/large.stet](test/large.stet) runs a million items in five shapes, and fails if one takes over 30 seconds. Memory was measured by hand, at about 110 MB for a million.
 - The example above, and that `stet add` has no guard or loop to warn of: [test/newcomer.sh](test/newcomer.sh) tries both in a new project.
 
 The tests also compare `choose` with a model that tries every subset, and shares no code with it or its claims.

@@ -1,11 +1,21 @@
-// Runs a million items at a time, in shapes that would take hours if any step were quadratic.
+// Runs a million items at a time, in shapes that would take minutes if any step were quadratic.
 import bestspans { Item, choose }
 import random
 
 const count = 1_000_000
 
+// A shape takes a second or two at most, so this leaves room for a slow machine.
+const time_limit = 30s
+
 fn verify(is_right: Bool, what: Str) {
   if not is_right { panic("wrong: {what}") }
+}
+
+fn run_in_time<E>(what: Str, shape: fn() fails E) fails E {
+  started = Clock.monotonic()
+  shape()
+  taken = Clock.monotonic() - started
+  verify(taken <= time_limit, "{what} took {taken}")
 }
 
 // Half the items are short picks, and each of the others is blocked by all of them.
@@ -76,9 +86,9 @@ fn scattered_items_are_solved_again() {
 }
 
 fn main() {
-  every_pick_blocks_every_loser()
-  all_are_required_and_clash()
-  all_are_required_and_clash_in_pairs()
-  required_items_bar_every_loser()
-  scattered_items_are_solved_again()
+  run_in_time("many blockers", every_pick_blocks_every_loser)
+  run_in_time("one large clash", all_are_required_and_clash)
+  run_in_time("clashing pairs", all_are_required_and_clash_in_pairs)
+  run_in_time("barred losers", required_items_bar_every_loser)
+  run_in_time("scattered items", scattered_items_are_solved_again)
 }
