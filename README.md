@@ -45,7 +45,7 @@ That prints:
 
 `choose(items, gap: 0)` takes a list of `Item { start, end, value, is_required: false }`. Starts, ends and values can be any Int. Results name an item by its index in your list.
 
-A span doesn't include its end. Two items clash unless one ends at least `gap` before the other starts, so with no gap they may touch. A span may be empty. *Time order* is by start, then by end, and then by index.
+A span doesn't include its end. Two items clash unless one ends at least `gap` before the other starts, so with no gap they may touch. A span may be empty, and still clashes with one that it's strictly inside. *Time order* is by start, then by end, and then by index.
 
 | In the result | What it is |
 |-|-|
@@ -54,7 +54,7 @@ A span doesn't include its end. Two items clash unless one ends at least `gap` b
 | `choice.rejected` | A `Rejection` for each other item, in time order. |
 | `rejection.item` | The item's index. |
 | `rejection.blockers()` | The picks that clash with it, in time order. |
-| `rejection.loss` | How far the total would fall if it were required. With that much more value it would tie, and with any more it would win. It's `none` if the item clashes with a required one. |
+| `rejection.loss` | How far the total would fall if it were required. With that much more value it would tie, and with any more it would win, if no other item changed. It's `none` if the item clashes with a required one. |
 
 If two sets tie, the one with the earliest item that they don't share wins. So an item worth 0 is picked if it fits. An item worth less than 0 is only picked if it's required, and may be rejected with no blockers.
 
@@ -87,7 +87,7 @@ The proofs stop at what `choose` returns. They say nothing of time or memory, or
 
 ## What's only tested
 
-- The wording of the messages.
+- The messages: their wording, and that a clash's names every item in the report.
 - Speed: [test/large.stet](test/large.stet) runs a million items in five shapes, and fails if one takes over 30 seconds. Memory was measured by hand, at about 110 MB for a million.
 - The example above, and that `stet add` has no guard or loop to warn of: [test/newcomer.sh](test/newcomer.sh) tries both in a new project.
 
