@@ -87,7 +87,7 @@ The proofs stop at what `choose` returns. They say nothing of time or memory, or
 
 ## What's only tested
 
-- The messages: their wording, and that a clash's names every item in the report.
+- The messages: their wording, and that the one for a clash leaves out no item.
 - Speed: [test/large.stet](test/large.stet) runs a million items in five shapes, and fails if one takes over 30 seconds. Memory was measured by hand, at about 110 MB for a million.
 - The example above, and that `stet add` has no guard or loop to warn of: [test/newcomer.sh](test/newcomer.sh) tries both in a new project.
 
