@@ -1,5 +1,5 @@
-// Chooses the most valuable set of spans that don't clash, and says what insisting on each of the
-// others would cost. It takes O(n log n) time and O(n) memory.
+// Chooses the most valuable set of spans that fit in one room or several, and says what insisting
+// on each of the others would cost. README.md says how time and memory grow.
 //
 // Results name an item by its index in the list that was passed in.
 
@@ -12,9 +12,11 @@ must terminate
 // README.md calls the claims proved, so none may become a `tested claim`.
 must be proved
 
-part lemmas/sets
+part several, lemmas/sets
 
 import ./clashes { is_clash_report, required_clash }
+import ./crowds
+import ./packing
 import ./routes { Freedom, Route, Stop, gain, is_route }
 import ./timeline { clash, comes_before, is_in_time_order, is_sound, precedes }
 
@@ -27,6 +29,7 @@ pub type Total = routes.Total
 
 pub data Choice {
   picks: List<Size>,  // The chosen items, in time order.
+  rooms: List<Size>,  // `picks[at]` has room `rooms[at]`. Rooms are numbered from 0.
   total: Total,
   rejected: List<Rejection>,  // All the other items, in time order.
 }
@@ -36,30 +39,37 @@ pub type Rejection {
   pub readonly item: Size,
 
   // How far the total would fall if the item were required. With that much more value it would tie,
-  // and with any more it would win. This is none if the item clashes with a required one.
+  // and with any more it would win. This is none if it doesn't fit with the required items.
   pub readonly loss: Total?,
 
-  // The blockers are a range of one shared list, since a list for each could take quadratic memory.
+  // With one room, the blockers are a range of one shared list, since a list for each could take
+  // quadratic memory. With several they aren't next to each other, so each does have its own.
   picks: Frozen<List<Size>>,
   blockers_from: Size,
   blockers_to: Size,
 } where blockers_from <= blockers_to <= picks.size
 
-// Returns the picks that clash with the item, in time order.
+// Returns the picks that are in a crowd made of the item and picks, in time order. With one room,
+// those are the picks that clash with it.
 pub fn Rejection.blockers(self) -> [Size] {
   claim never panics
 
   @picks[@blockers_from..@blockers_to]
 }
 
-// `required_clash` has every required item that clashes with another. Those that clash, directly or
-// through others, share a group. The groups, and the items in each, are in time order.
-pub type Problem = negative_gap | ends_before_start(Size) | required_clash(List<List<Size>>)
+// `required_clash` has every item that's in a crowd of required items. Those that share one,
+// directly or through others, share a group. The groups, and the items in each, are in time order.
+pub type Problem =
+  | negative_gap
+  | no_rooms
+  | ends_before_start(Size)
+  | required_clash(List<List<Size>>)
 
 Problem is Shown {
   fn text(self) -> Text {
     match self {
       :negative_gap => "the gap is negative"
+      :no_rooms => "there must be at least one room"
       :ends_before_start(index) => "item {index} ends before it starts"
       :required_clash(groups) => {
         lists = groups.map(group => group.map(index => "{index}").join(", "))
@@ -70,8 +80,8 @@ Problem is Shown {
 }
 
 // Returns the most valuable set that has all the required items, and in which each item ends at
-// least `gap` before the next starts.
-pub fn choose(items: [Item], gap: Int = 0) -> Choice fails Problem {
+// least `gap` before the next in its room starts.
+pub fn choose(items: [Item], gap: Int = 0, rooms: Int = 1) -> Choice fails Problem {
   claim never panics
   claim terminates
   claim succeeds == is_solvable(items, gap)
@@ -110,15 +120,20 @@ pub fn choose(items: [Item], gap: Int = 0) -> Choice fails Problem {
   }
 
   if gap < 0 { fail :negative_gap }
+  if rooms < 1 { fail :no_rooms }
   if items.find_where(item => item.end < item.start) is some(index) {
     fail :ends_before_start(index)
   }
 
   order = timeline.time_order(items)
+  if rooms > 1 { return choose_for_several(items, order, gap, rooms) }
+
+  // One room has a much faster way to the same answers.
   groups = clashes.groups(items, order, gap)
   if not groups.is_empty() { fail :required_clash(groups) }
 
-  stops = stops_for(items, order, gap)
+  var stops = stops_for(items, order, gap)
+  routes.bar_jumps(edit stops)
   ahead = routes.best_ahead(stops)
   route = routes.best_route(stops, ahead)
   picks = route.map(at => order[at])
@@ -131,7 +146,8 @@ pub fn choose(items: [Item], gap: Int = 0) -> Choice fails Problem {
     route_loss_is_loss(items, order, gap, stops, ahead[0], at, loss)
   }
 
-  Choice { picks, total: ahead[0], rejected: rejections(items, order, picks, losses, gap) }
+  rejected = rejections(items, order, picks, losses, gap)
+  Choice { rooms: List<Size>.filled(picks.size, 0), picks, total: ahead[0], rejected }
 }
 
 // Turns each item into a stop, in time order, so that the best set is the best route.
@@ -152,7 +168,6 @@ fn stops_for(items: [Item], order: [Size], gap: Int) -> List<Stop> {
     stops.push(Stop { value: item.value, next: timeline.next_clear(sorted, at, gap), freedom })
   }
 
-  routes.bar_jumps(edit stops)
   stops
 }
 
