@@ -11,14 +11,56 @@ fn in_time_order(items: [Item]) -> List<Size> {
   List<Size>.filled_by(items.size, i => i).sorted_by(i => (items[i].start, items[i].end, i))
 }
 
-// Every clash-free set that has the required items. Of two sets, the one with the earliest item
+// Whether the items can be given rooms with no clash inside any. It tries every way to go on from
+// the rooms that the first few are `given`.
+fn fits(items: [Item], gap: Int, rooms: Int, set: [Size], given: [Int] = []) -> Bool {
+  index = set.get(given.size) else return true
+  for room in 0..rooms {
+    var is_free = true
+    for at, other_room in given {
+      if other_room == room and clash(items[index], items[set[at]], gap) { is_free = false }
+    }
+
+    if is_free and fits(items, gap, rooms, set, given + [room]) { return true }
+  }
+
+  false
+}
+
+// Every set from `pool` whose items all clash, and that has one item more than there are rooms.
+fn crowds(items: [Item], gap: Int, rooms: Int, pool: [Size]) -> List<List<Size>> {
+  var sets: List<List<Size>> = [[]]
+  for index in pool {
+    joinable = sets.filter(set => set.all(other => clash(items[index], items[other], gap)))
+    sets += joinable.map(set => set + [index])
+  }
+
+  sets.filter(set => set.size == rooms + 1)
+}
+
+fn lowest_rooms(items: [Item], gap: Int, picks: [Size]) -> List<Size> {
+  var given = List<Size>()
+  for pick in picks {
+    var in_use = Set<Size>(), room: Size = 0
+    for at, other_room in given {
+      if clash(items[pick], items[picks[at]], gap) { in_use.add(other_room) }
+    }
+
+    while in_use.has(room) { room += 1 }
+    given.push(room)
+  }
+
+  given
+}
+
+// Every set that fits and has the required items. Of two sets, the one with the earliest item
 // that they don't share comes first.
-fn allowed_sets(items: [Item], gap: Int) -> List<List<Size>> {
+fn allowed_sets(items: [Item], gap: Int, rooms: Int) -> List<List<Size>> {
   var sets: List<List<Size>> = [[]]
   for index in in_time_order(items) {
     var grown = List<List<Size>>()
     for set in sets {
-      if not set.any(other => clash(items[index], items[other], gap)) { grown.push(set + [index]) }
+      if fits(items, gap, rooms, set + [index]) { grown.push(set + [index]) }
       if not items[index].is_required { grown.push(set) }
     }
 
@@ -30,47 +72,49 @@ fn allowed_sets(items: [Item], gap: Int) -> List<List<Size>> {
 
 fn worth(items: [Item], set: [Size]) -> i128 { set.sum(index => i128(items[index].value)) }
 
-// Gives each required item a label, and merges the labels of every two that clash.
-fn clashing_groups(items: [Item], gap: Int) -> List<List<Size>> {
+// Gives each required item a label, and merges the labels within every crowd of them.
+fn clashing_groups(items: [Item], gap: Int, rooms: Int) -> List<List<Size>> {
   required = in_time_order(items).filter(index => items[index].is_required)
   var labels = List.filled_by(items.size, index => index)
-  for a in required {
-    for b in required.filter(b => clash(items[a], items[b], gap)) {
-      labels = labels.map(label => if label == labels[b] { labels[a] } else { label })
+  for crowd in crowds(items, gap, rooms, required) {
+    for index in crowd {
+      labels = labels.map(label => if label == labels[index] { labels[crowd[0]] } else { label })
     }
   }
 
   required.group_by(index => labels[index]).values().filter(group => group.size > 1)
 }
 
-fn check_against_model(items: [Item], gap: Int) {
-  sets = allowed_sets(items, gap)
+fn check_against_model(items: [Item], gap: Int, rooms: Int) {
+  sets = allowed_sets(items, gap, rooms)
   best = sets.map(set => worth(items, set)).max() else {
-    expect choose(items, gap) fails :required_clash(groups)
-      and groups == clashing_groups(items, gap)
+    expect choose(items, gap, rooms) fails :required_clash(groups)
+      and groups == clashing_groups(items, gap, rooms)
     return
   }
 
-  choice = choose(items, gap)
+  choice = choose(items, gap, rooms)
   expect choice.total == best
   expect sets.first_where(set => worth(items, set) == best) == choice.picks
+  expect choice.rooms == lowest_rooms(items, gap, choice.picks)
 
   others = in_time_order(items).filter(index => not choice.picks.has(index))
   expect choice.rejected.map(rejection => rejection.item) == others
   for rejection in choice.rejected {
     index = rejection.item
+    in_the_way = crowds(items, gap, rooms, choice.picks + [index])
     expect rejection.blockers()
-      == choice.picks.filter(pick => clash(items[pick], items[index], gap))
+      == choice.picks.filter(pick => in_the_way.any(crowd => crowd.has(pick)))
     best_with = sets.filter(set => set.has(index)).map(set => worth(items, set)).max()
     expect rejection.loss == best_with.map(total => best - total)
   }
 }
 
 // Short spans on a short line, so that ties, touches and empty spans are common.
-fn crowded_items(seed: u64, count: Size, required_one_in: u32) -> List<Item> {
+fn crowded_items(seed: u64, count: Size, required_one_in: u32, rooms: Int) -> List<Item> {
   var rng = random.new(seed)
   List.filled_by(count, _ => {
-    start = rng.below(2 * count) - count
+    start = (rng.below(2 * count) - count) / rooms
     Item {
       start,
       end: start + rng.below(7),
@@ -81,42 +125,49 @@ fn crowded_items(seed: u64, count: Size, required_one_in: u32) -> List<Item> {
 }
 
 test "it agrees with the model on crowded items" {
+  rooms = each(1, 2, 3)
   for seed in 0..3000 {
-    items = crowded_items(u64(seed), seed % 11, if seed % 4 == 0 { 2 } else { 8 })
-    check_against_model(items, gap: seed % 3)
+    items = crowded_items(u64(seed), seed % 11, if seed % 4 == 0 { 2 } else { 8 }, rooms)
+    check_against_model(items, seed % 3, rooms)
   }
 }
 
 test "it agrees with the model on numbers of any size" (drawn: List<Item>, gap: Int) {
+  rooms = each(1, 2, 3)
   items = drawn.first_items(8)
     .map(item => Item { ..item, start: min(item.start, item.end), end: max(item.start, item.end) })
   if gap < 0 {
-    expect choose(items, gap) fails :negative_gap
+    expect choose(items, gap, rooms) fails :negative_gap
   } else {
-    check_against_model(items, gap)
+    check_against_model(items, gap, rooms)
   }
 }
 
 test "solving again with a rejected item required shows its loss" {
   gap = each(0, 2)
-  var items = crowded_items(u64(each(0..4)), 120, 1_000_000)
+  rooms = each(1, 2, 5)
+  var items = crowded_items(u64(each(0..4)), 120, 1_000_000, rooms)
   items[0].is_required = true
-  choice = choose(items, gap)
+  choice = choose(items, gap, rooms)
   for rejection in choice.rejected {
     var insisting = copy items
     insisting[rejection.item].is_required = true
     if rejection.loss is some(loss) {
-      expect choose(insisting, gap).total == choice.total - loss
+      expect choose(insisting, gap, rooms).total == choice.total - loss
     } else {
-      expect choose(insisting, gap) fails :required_clash(_)
+      expect choose(insisting, gap, rooms) fails :required_clash(_)
     }
   }
 }
 
-// Makes each required item optional if it clashes with a required one that's listed before it.
-fn without_required_clashes(take items: List<Item>, gap: Int) -> List<Item> {
+// Makes each required item optional if it's in a crowd with required ones that are listed before
+// it.
+fn without_required_clashes(take items: List<Item>, gap: Int, rooms: Int) -> List<Item> {
+  var kept = List<Size>()
   for index in 0..items.size {
-    if items[..index].any(other => other.is_required and clash(other, items[index], gap)) {
+    if items[index].is_required and crowds(items, gap, rooms, kept + [index]).is_empty() {
+      kept.push(index)
+    } else {
       items[index].is_required = false
     }
   }
@@ -124,36 +175,38 @@ fn without_required_clashes(take items: List<Item>, gap: Int) -> List<Item> {
   items
 }
 
-fn choose_after_rise(items: [Item], gap: Int, index: Size, rise: i128) -> Choice {
+fn choose_after_rise(items: [Item], gap: Int, rooms: Int, index: Size, rise: i128) -> Choice {
   var raised = copy items
   raised[index].value = Int(raised[index].value + rise)
-  choose(raised, gap)
+  choose(raised, gap, rooms)
 }
 
 test "a loser ties once its value rises by its loss, wins with one more, and loses with one less" {
   gap = each(0, 1, 4)
   required_one_in = u32(each(1_000_000, 15))
-  items = without_required_clashes(crowded_items(u64(each(0..4)), 120, required_one_in), gap)
-  choice = choose(items, gap)
+  rooms = each(1, 3)
+  drawn = crowded_items(u64(each(0..4)), 120, required_one_in, rooms)
+  items = without_required_clashes(drawn, gap, rooms)
+  choice = choose(items, gap, rooms)
   for rejection in choice.rejected {
     index = rejection.item
     loss = rejection.loss else {
-      hopeless = choose_after_rise(items, gap, index, 1_000_000)
+      hopeless = choose_after_rise(items, gap, rooms, index, 1_000_000)
       expect hopeless.picks == choice.picks and hopeless.total == choice.total
       continue
     }
 
     if loss > 0 {
-      short = choose_after_rise(items, gap, index, loss - 1)
+      short = choose_after_rise(items, gap, rooms, index, loss - 1)
       expect short.picks == choice.picks
       expect short.rejected.any(other => other.item == index and other.loss == 1)
     }
 
-    tied = choose_after_rise(items, gap, index, loss)
+    tied = choose_after_rise(items, gap, rooms, index, loss)
     expect tied.total == choice.total
     expect tied.rejected.all(other => other.item != index or other.loss == 0)
 
-    won = choose_after_rise(items, gap, index, loss + 1)
+    won = choose_after_rise(items, gap, rooms, index, loss + 1)
     expect won.picks.has(index) and won.total == choice.total + 1
   }
 }
