@@ -1,8 +1,11 @@
-// Runs a million items at a time, in shapes that would take minutes if any step were quadratic.
+// Runs a million items at a time for one room, in shapes that would take minutes if any step were
+// quadratic, and then some busy years for ten rooms.
 import bestspans { Item, choose }
 import random
 
 const count = 1_000_000
+const year_count = 5_000
+const year_rooms = 10
 
 // A shape takes a second or two at most, so this leaves room for a slow machine.
 const time_limit = 30s
@@ -85,10 +88,45 @@ fn scattered_items_are_solved_again() {
   verify(loser.loss == choice.total - choose(items, gap: 3).total, "the loss")
 }
 
+// Requests of up to three days, in minutes, each worth what `value_of` makes of its length.
+fn busy_year(value_of: fn(Int) -> Int) {
+  var rng = random.new(1)
+  var items = List.filled_by(year_count, i => {
+    start = rng.below(365 * 24 * 60)
+    length = 1 + rng.below(3 * 24 * 60)
+    Item { start, end: start + length, value: value_of(length), is_required: i % 100 == 0 }
+  })
+
+  choice = choose(items, gap: 15, rooms: year_rooms)
+  verify(2_000 < choice.rejected.size < 3_200, "about half lose")
+  verify(choice.rejected.all(each => each.blockers().size >= year_rooms), "the blockers")
+  verify(choice.rejected.all(each => each.loss is some(loss) and loss >= 0), "the losses")
+
+  var free_from = List.filled(year_rooms, 0)
+  for at, pick in choice.picks {
+    verify(free_from[choice.rooms[at]] <= items[pick].start, "no room is double-booked")
+    free_from[choice.rooms[at]] = items[pick].end + 15
+  }
+
+  loser = choice.rejected[choice.rejected.size / 2]
+  items[loser.item].is_required = true
+  verify(loser.loss == choice.total - choose(items, gap: 15, rooms: year_rooms).total, "the loss")
+}
+
+fn every_item_gets_its_own_room() {
+  items = List.filled(year_count, Item { start: 0, end: 1, value: 1 })
+  choice = choose(items, rooms: Int.max_value())
+  verify(choice.total == year_count and choice.rooms == choice.picks, "the rooms")
+}
+
 fn main() {
   run_in_time("many blockers", every_pick_blocks_every_loser)
   run_in_time("one large clash", all_are_required_and_clash)
   run_in_time("clashing pairs", all_are_required_and_clash_in_pairs)
   run_in_time("barred losers", required_items_bar_every_loser)
   run_in_time("scattered items", scattered_items_are_solved_again)
+  run_in_time("a year of mixed fees", () => busy_year(length => length * 7919 % 1000))
+  run_in_time("a year of fees by the minute", () => busy_year(length => length))
+  run_in_time("a year of ties", () => busy_year(_ => 1))
+  run_in_time("rooms to spare", every_item_gets_its_own_room)
 }
