@@ -4,14 +4,27 @@
 // A stop covers the positions from its own up to its `next`, and stops all clash with one another
 // just if they cover some position together. So crowds are found by counting, and never listed.
 
+part lemmas/crowds
+
 import ./clashes
-import ./routes { Stop }
+import ./routes { Stop, leads_forward }
 import ./timeline { Item }
 
 // Returns how many of the taken stops cover each position.
 pub fn loads(stops: [Stop], is_taken: [Bool]) -> List<Int> {
+  proved require leads_forward(stops), is_taken.size == stops.size
+  claim result.size == stops.size
+  claim every at, covering in result { covering == load(stops, is_taken, at) }
+
   var found = List<Int>(), ending = List.filled(stops.size + 1, 0), covering = 0
   for at, stop in stops {
+    invariant found.size == at and ending.size == stops.size + 1
+    invariant every k, each in found { each == load(stops, is_taken, k) }
+    invariant covering == passing(stops, is_taken, at, at)
+    invariant every k, each in ending { each == landing(stops, is_taken, at, k) }
+
+    proof load_is_passing(stops, is_taken, at, stops.size)
+    proof passing_or_landing(stops, is_taken, at + 1, at)
     if is_taken[at] {
       covering += 1
       ending[stop.next] += 1
@@ -40,9 +53,25 @@ pub fn required_groups(stops: [Stop], rooms: Int) -> List<List<Size>> {
 
 // Returns, for each stop that isn't taken, the taken ones that it would be in a crowd with.
 pub fn blockers(stops: [Stop], is_taken: [Bool], rooms: Int) -> List<List<Size>> {
+  proved require leads_forward(stops), is_taken.size == stops.size, rooms >= 1
+  claim result.size == stops.size
+  claim every at, blocking in result {
+    is_taken[at] or are_blocking(stops, is_taken, rooms, at, blocking)
+  }
+
   ends = busy_ends(stops, is_taken, rooms - 1)
   var found = List<List<Size>>(), earlier = List<Size>()
   for at, end in ends {
+    invariant found.size == at
+    invariant every k, each in found {
+      is_taken[k] or are_blocking(stops, is_taken, rooms, k, each)
+    }
+
+    invariant is_rising(earlier) and every other in earlier { other < at and is_taken[other] }
+    invariant every other in 0..at {
+      if is_taken[other] and at < ends[other] { earlier.has(other) }
+    }
+
     if is_taken[at] {
       earlier.push(at)
       found.push([])
@@ -52,9 +81,15 @@ pub fn blockers(stops: [Stop], is_taken: [Bool], rooms: Int) -> List<List<Size>>
     earlier.retain(other => at < ends[other])
     var blocking: List<Size> = if at < end { earlier } else { [] }
     for later in at..end {
+      invariant is_rising(blocking) and every other in blocking { other < later }
+      invariant every other in 0..later {
+        blocking.has(other) == (is_taken[other] and max(at, other) < min(end, ends[other]))
+      }
+
       if is_taken[later] and later < ends[later] { blocking.push(later) }
     }
 
+    proof ends_give_blocking(stops, is_taken, rooms, ends, at, blocking)
     found.push(blocking)
   }
 
@@ -64,10 +99,68 @@ pub fn blockers(stops: [Stop], is_taken: [Bool], rooms: Int) -> List<List<Size>>
 // A position is busy if more than `most` of the taken stops cover it. Returns where each stop would
 // end if it were cut off after its last busy position. One that has none ends where it starts.
 fn busy_ends(stops: [Stop], is_taken: [Bool], most: Int) -> List<Size> {
+  proved require leads_forward(stops), is_taken.size == stops.size
+  claim are_busy_ends(stops, is_taken, most, result)
+
   var quiet_since: List<Size> = [0]
   for at, covering in loads(stops, is_taken) {
+    invariant quiet_since.size == at + 1
+    invariant every k, since in quiet_since {
+      since <= k
+        and (since == 0 or load(stops, is_taken, since - 1) > most)
+        and every position in since..k { load(stops, is_taken, position) <= most }
+    }
+
     quiet_since.push(if covering > most { at + 1 } else { quiet_since[at] })
   }
 
   List<Size>.filled_by(stops.size, at => max(at, quiet_since[stops[at].next]))
+}
+
+// The claims above are written in terms of these definitions.
+
+pub spec fn covers(stops: [Stop], at: Int, position: Int) -> Bool {
+  0 <= at < stops.size and at <= position < stops[at].next
+}
+
+pub spec fn takes(is_taken: [Bool], at: Int) -> Bool { 0 <= at < is_taken.size and is_taken[at] }
+
+pub spec fn load(stops: [Stop], is_taken: [Bool], position: Int) -> Int {
+  opaque
+
+  claim 0 <= result <= stops.size
+
+  range_list(0, stops.size).count(at => takes(is_taken, at) and covers(stops, at, position))
+}
+
+// Whether stops `a` and `b` both cover a position that more than `most` of the taken stops do.
+pub spec fn meet_where_busy(stops: [Stop], is_taken: [Bool], most: Int, a: Int, b: Int) -> Bool {
+  opaque
+  any position in 0..stops.size {
+    covers(stops, a, position)
+      and covers(stops, b, position)
+      and load(stops, is_taken, position) > most
+  }
+}
+
+pub spec fn are_blocking(
+  stops: [Stop],
+  is_taken: [Bool],
+  rooms: Int,
+  at: Int,
+  blocking: [Size],
+) -> Bool {
+  opaque
+  is_rising(blocking)
+    and (every other in blocking { other < stops.size })
+    and every other in 0..stops.size {
+      blocking.has(other)
+        == (takes(is_taken, other) and meet_where_busy(stops, is_taken, rooms - 1, at, other))
+    }
+}
+
+pub spec fn is_rising(positions: [Int]) -> Bool {
+  every j in 0..positions.size {
+    every i in 0..j { positions[i] < positions[j] }
+  }
 }
