@@ -5,7 +5,10 @@
 // further move shifts the far end of that shortage, and the plan is whole again once it's back at
 // the stop.
 
-import ./routes { Gain, Stop, Total }
+part lemmas/plans
+
+import ./crowds { covers, load, takes }
+import ./routes { Gain, Stop, Total, leads_forward }
 
 pub data Venue {
   stops: List<Stop>,
@@ -24,8 +27,13 @@ pub type Kind = add | drop | free | fill
 pub data Move { kind: Kind, at: Size }
 
 pub fn Venue.new(stops: [Stop], rooms: Int) -> Venue {
+  proved require leads_forward(stops)
+  claim is_venue(result) and identical(result.stops, stops) and result.rooms == rooms
+
   var moves = List.filled(stops.size + 1, List<Move>())
   for at, stop in stops {
+    invariant lists_moves(stops, moves, at)
+
     moves[at].push(Move { kind: :add, at })
     moves[stop.next].push(Move { kind: :drop, at })
     moves[at].push(Move { kind: :free, at })
@@ -36,6 +44,8 @@ pub fn Venue.new(stops: [Stop], rooms: Int) -> Venue {
 }
 
 pub fn Move.from(self, stops: [Stop]) -> Size {
+  require @at < stops.size
+
   match @kind {
     :add | :free => @at
     :drop => stops[@at].next
@@ -44,6 +54,8 @@ pub fn Move.from(self, stops: [Stop]) -> Size {
 }
 
 pub fn Move.to(self, stops: [Stop]) -> Size {
+  require @at < stops.size
+
   match @kind {
     :add => stops[@at].next
     :free => @at + 1
@@ -55,6 +67,9 @@ pub fn Move.to(self, stops: [Stop]) -> Size {
 // `rents` has what a room costs from the beginning up to each position. They cancel out over moves
 // that end where they began, and are chosen so that no open move costs less than 0.
 pub fn Move.cost(self, stops: [Stop], rents: [Gain]) -> Total {
+  proved require @at < stops.size, leads_forward(stops), rents.size == stops.size + 1
+  claim result == cost_at(stops, rents, self)
+
   rent: Total = rents[@to(stops)] - rents[@from(stops)]
   match @kind {
     :add => rent - stops[@at].value
@@ -65,6 +80,8 @@ pub fn Move.cost(self, stops: [Stop], rents: [Gain]) -> Total {
 
 // Whether a move can be made, if the stops before position `first` have to stay as they are.
 pub fn Plan.allows(self, venue: Venue, first: Size, move: Move) -> Bool {
+  require move.at < venue.stops.size, move.at < @is_taken.size, move.at < @loads.size
+
   at = move.at
   match move.kind {
     :add => at >= first and not @is_taken[at]
@@ -75,10 +92,112 @@ pub fn Plan.allows(self, venue: Venue, first: Size, move: Move) -> Bool {
 }
 
 pub fn Plan.make(edit self, move: Move) {
+  proved require move.at < @is_taken.size, move.at < @loads.size
+  proved require Int.min_value() < @loads[move.at] < Int.max_value()
+  claim is_after(self, old self, move)
+
   match move.kind {
     :add => @is_taken[move.at] = true
     :drop => @is_taken[move.at] = false
     :free => @loads[move.at] -= 1
     :fill => @loads[move.at] += 1
   }
+}
+
+// The claims about plans are written in terms of these definitions.
+
+pub spec fn is_venue(venue: Venue) -> Bool {
+  leads_forward(venue.stops) and lists_moves(venue.stops, venue.moves, venue.stops.size)
+}
+
+// Whether `moves` has just the moves of the first `count` positions, each under where it starts.
+spec fn lists_moves(stops: [Stop], moves: [List<Move>], count: Int) -> Bool {
+  require leads_forward(stops), count <= stops.size
+
+  moves.size == stops.size + 1
+    and (every from, list in moves {
+      every move in list { move.at < count and move.from(stops) == from }
+    })
+    and every move: Move {
+      if move.at < count { moves[move.from(stops)].has(move) }
+    }
+}
+
+// Any choice of stops.
+pub spec data Rival { is_taken: List<Bool> }
+
+// Whether the taken stops fit, and include the required ones.
+pub spec fn is_feasible(stops: [Stop], rooms: Int, is_taken: [Bool]) -> Bool {
+  is_taken.size == stops.size and every at, stop in stops {
+    load(stops, is_taken, at) <= rooms and (is_taken[at] or stop.freedom is not :required)
+  }
+}
+
+pub spec fn value(stops: [Stop], is_taken: [Bool]) -> Int {
+  opaque
+  range_list(0, stops.size).sum(at => value_at(stops, is_taken, at))
+}
+
+pub spec fn value_at(stops: [Stop], is_taken: [Bool], at: Int) -> Int {
+  if takes(is_taken, at) and at < stops.size { stops[at].value } else { 0 }
+}
+
+// Whether the plan's loads are right, but for one room from position `from` up to `to`. If `to` is
+// the earlier, it has a room to spare between them.
+pub spec fn is_short(venue: Venue, plan: Plan, from: Int, to: Int) -> Bool {
+  plan.is_taken.size == venue.stops.size
+    and plan.loads.size == venue.stops.size
+    and every at, stop in venue.stops {
+      plan.loads[at] <= venue.rooms
+        and plan.loads[at] + Int(from <= at) - Int(to <= at) == load(venue.stops, plan.is_taken, at)
+        and (plan.is_taken[at] or stop.freedom is not :required)
+    }
+}
+
+pub spec fn is_whole(venue: Venue, plan: Plan) -> Bool { is_short(venue, plan, 0, 0) }
+
+pub spec fn is_open(venue: Venue, plan: Plan, first: Size, move: Move) -> Bool {
+  move.at < venue.stops.size
+    and move.at < plan.is_taken.size
+    and move.at < plan.loads.size
+    and plan.allows(venue, first, move)
+}
+
+pub spec fn given_up(stops: [Stop], move: Move) -> Int {
+  stop = stops.get(move.at) else return 0
+  match move.kind {
+    :add => -stop.value
+    :drop => stop.value
+    :free | :fill => 0
+  }
+}
+
+pub spec fn cost_at(stops: [Stop], rents: [Int], move: Move) -> Int {
+  if move.at >= stops.size { return 0 }
+  given_up(stops, move) + (rents.get(move.to(stops)) else 0) - (rents.get(move.from(stops)) else 0)
+}
+
+// Whether no open move costs less than 0.
+pub spec fn is_priced(venue: Venue, plan: Plan, rents: [Int], first: Size) -> Bool {
+  rents.size == venue.stops.size + 1 and every move: Move {
+    if is_open(venue, plan, first, move) { cost_at(venue.stops, rents, move) >= 0 }
+  }
+}
+
+pub spec fn undoes(a: Move, b: Move) -> Bool {
+  a.at == b.at
+    and (a.kind, b.kind) is (:add, :drop) | (:drop, :add) | (:free, :fill) | (:fill, :free)
+}
+
+// Whether `other` is feasible, has stop `wanted`, and is otherwise like the plan before `first`.
+pub spec fn is_way_to_add(
+  venue: Venue,
+  plan: Plan,
+  wanted: Int,
+  first: Int,
+  other: [Bool],
+) -> Bool {
+  is_feasible(venue.stops, venue.rooms, other)
+    and takes(other, wanted)
+    and every at in 0..first { at == wanted or takes(other, at) == takes(plan.is_taken, at) }
 }
