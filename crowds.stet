@@ -164,3 +164,5 @@ pub spec fn is_rising(positions: [Int]) -> Bool {
     every i in 0..j { positions[i] < positions[j] }
   }
 }
+
+pub spec fn required(stops: [Stop]) -> [Bool] { stops.map(stop => stop.freedom is :required) }

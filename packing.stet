@@ -4,52 +4,163 @@
 // is taken if it's worth more than the rent for all that it covers, and left out if it's worth
 // less. No other set that fits can then be worth more.
 
-import ./crowds
-import ./plans { Plan, Venue }
-import ./routes { Gain, Stop, Total }
-import ./searches { Search }
+part lemmas/packing
 
-// This is more than any two sets can differ by.
-const any_loss: Total = 1 << 121
+import ./crowds { takes }
+import ./plans {
+  Move, Plan, Rival, Venue, cost_at, is_feasible, is_open, is_priced, is_venue, is_whole, value,
+}
+import ./routes { Gain, Stop, Total, leads_forward }
+import ./searches { Search, no_limit }
 
 pub data Packing {
   is_taken: List<Bool>,
   losses: List<Total?>,  // This is none for a stop that doesn't fit with the required ones.
 }
 
-// The required stops have to fit.
 pub fn best(stops: [Stop], rooms: Int) -> Packing {
+  proved require leads_forward(stops), is_feasible(stops, rooms, crowds.required(stops))
+  claim is_feasible(stops, rooms, result.is_taken)
+  claim plans.is_most(stops, rooms, value(stops, result.is_taken))
+  claim wins_ties_before(stops, rooms, result.is_taken, stops.size)
+  claim are_losses(stops, rooms, result.is_taken, result.losses)
+
   venue = Venue(stops, rooms)
   is_required = stops.map(stop => stop.freedom is :required)
+  prove is_required == crowds.required(stops)
   var plan = Plan { loads: crowds.loads(stops, is_required), is_taken: is_required }
   var rents = List<Gain>.filled(stops.size + 1, 0), search = Search(venue)
 
   // After each offer, the plan is the best that has no optional stop before that one.
-  for at in reverse 0..stops.size { offer(venue, at, edit plan, edit rents, edit search) }
+  for at in reverse 0..stops.size {
+    invariant is_whole(venue, plan) and is_priced(venue, plan, rents, at)
+    invariant search.slots.size == stops.size + 1
+    invariant every earlier in 0..at {
+      plan.is_taken[earlier] == (stops[earlier].freedom is :required)
+    }
 
-  // Offering them all again gains nothing, but lets the earlier stops win their ties.
-  for at in 0..stops.size { offer(venue, at, edit plan, edit rents, edit search) }
+    invariant every rent in rents { rent <= (stops.size - at) * (1 << 63) }
 
-  var losses = List<Total?>()
-  for at, is_taken in plan.is_taken {
-    losses.push(
-      if is_taken {
-        0
-      } else {
-        search.run(venue, plan, rents, at, first: 0, limit: any_loss)
-      }
-    )
+    offer(venue, at, edit plan, edit rents, edit search)
   }
 
-  Packing { is_taken: plan.is_taken, losses }
+  // Offering them all again gains nothing, but lets the earlier stops win their ties.
+  for at in 0..stops.size {
+    invariant is_whole(venue, plan) and is_priced(venue, plan, rents, 0)
+    invariant search.slots.size == stops.size + 1
+    invariant wins_ties_before(stops, rooms, plan.is_taken, at)
+    invariant every rent in rents { rent <= (stops.size + at) * (1 << 63) }
+
+    spec before = plan
+    offer(venue, at, edit plan, edit rents, edit search)
+    proof one_more_tie_is_won(venue, before, plan, at)
+  }
+
+  proof plans.priced_plan_is_best(venue, plan, rents)
+  Packing { losses: losses(venue, plan, rents), is_taken: plan.is_taken }
 }
 
 // Takes stop `at`, if changes to the later stops can make room for it without losing any value.
 fn offer(venue: Venue, at: Size, edit plan: Plan, edit rents: [Gain], edit search: Search) {
+  proved require is_venue(venue), at < venue.stops.size, search.slots.size == venue.stops.size + 1
+  proved require is_whole(venue, plan), is_priced(venue, plan, rents, at + 1)
+  proved require every rent in rents { rent <= 1 << 118 }
+  claim is_whole(venue, plan) and search.slots.size == venue.stops.size + 1
+  claim is_after_offer(venue, old plan, plan, at)
+  claim if not (old plan).is_taken[at] or venue.stops[at].freedom is :required {
+    is_priced(venue, plan, rents, at)
+  }
+
+  claim if is_priced(venue, old plan, old rents, 0) { is_priced(venue, plan, rents, 0) }
+  claim every k, rent in rents { rent <= (old rents)[k] + (1 << 63) }
+
   if plan.is_taken[at] { return }
   cost = search.run(venue, plan, rents, at, first: at + 1, limit: 0)
-  if cost is not none { search.make_moves(venue, edit plan) }
+  proof searches.no_way_is_cheaper(search, venue, plan, rents, at, at + 1, cost else 1)
+  proof plans.rents_rise(venue, plan, rents, at + 1, at, venue.stops[at].next)
+  prove every visit in search.visits { -(1 << 63) <= visit.cost <= (cost else 0) <= 0 }
+  proof lower_cap(search, venue, plan, rents, at, cost else 1, cost else 0)
+  if cost is not none {
+    proof searches.cost_is_given_up(search, venue.stops, rents, at, search.visits.size - 1)
+    search.make_moves(venue, edit plan)
+    proof earlier_stops_stay(search, venue, old plan, plan, at)
+  }
 
-  // This makes each move on the way cost 0, so that undoing it later won't cost less than 0.
-  for visit in search.visits { rents[visit.to] += (cost else 0) - visit.cost }
+  raise_rents(search, cost else 0, edit rents)
+  proof stays_priced(search, venue, old plan, plan, old rents, rents, at, cost else 0)
+}
+
+// Makes each move that the search found cost 0, so that undoing it later won't cost less than 0.
+fn raise_rents(search: Search, cap: Total, edit rents: [Gain]) {
+  proved require search.is_indexed(), search.slots.size == rents.size
+  proved require every visit in search.visits { -(1 << 63) <= visit.cost <= cap <= 0 }
+  proved require every rent in rents { rent <= 1 << 118 }
+  claim every at, rent in rents { rent == (old rents)[at] + search.saving(cap, at) }
+
+  for slot, visit in search.visits {
+    invariant every at, rent in rents {
+      rent == (old rents)[at] + if search.slots[at] < slot { search.saving(cap, at) } else { 0 }
+    }
+
+    rents[visit.to] += cap - visit.cost
+  }
+}
+
+fn losses(venue: Venue, plan: Plan, rents: [Gain]) -> List<Total?> {
+  proved require is_venue(venue), is_whole(venue, plan), is_priced(venue, plan, rents, 0)
+  claim are_losses(venue.stops, venue.rooms, plan.is_taken, result)
+
+  var found = List<Total?>.filled(venue.stops.size, 0), search = Search(venue)
+  for at, is_taken in plan.is_taken {
+    invariant search.slots.size == venue.stops.size + 1
+    invariant every k in 0..at {
+      plan.is_taken[k]
+        or is_stop_loss(venue.stops, venue.rooms, value(venue.stops, plan.is_taken), k, found[k])
+    }
+
+    if is_taken { continue }
+    found[at] = search.run(venue, plan, rents, at, first: 0, limit: no_limit)
+    proof search_gives_loss(search, venue, plan, rents, at, found[at])
+  }
+
+  found
+}
+
+// The claims above are written in terms of these definitions.
+
+// Whether, against each feasible set that's worth as much, any of the first `count` stops that only
+// that set has comes after one that only `is_taken` has.
+pub spec fn wins_ties_before(stops: [Stop], rooms: Int, is_taken: [Bool], count: Int) -> Bool {
+  opaque
+  every other: Rival {
+    if is_feasible(stops, rooms, other.is_taken)
+        and value(stops, other.is_taken) >= value(stops, is_taken) {
+      differs_first(is_taken, other.is_taken, count)
+    }
+  }
+}
+
+pub spec fn differs_first(is_taken: [Bool], other: [Bool], count: Int) -> Bool {
+  every theirs in 0..count {
+    if takes(other, theirs) and not takes(is_taken, theirs) {
+      any ours in 0..theirs { takes(is_taken, ours) and not takes(other, ours) }
+    }
+  }
+}
+
+pub spec fn are_losses(stops: [Stop], rooms: Int, is_taken: [Bool], found: [Total?]) -> Bool {
+  found.size == stops.size and every at, loss in found {
+    takes(is_taken, at) or is_stop_loss(stops, rooms, value(stops, is_taken), at, loss)
+  }
+}
+
+// Whether the best feasible set that has stop `at` is worth `most - loss`. None means that no
+// feasible set has it.
+pub spec fn is_stop_loss(stops: [Stop], rooms: Int, most: Int, at: Int, loss: Total?) -> Bool {
+  opaque
+  (every other: Rival {
+    if is_feasible(stops, rooms, other.is_taken) and takes(other.is_taken, at) {
+      loss is some(lost) and value(stops, other.is_taken) <= most - lost
+    }
+  }) and if loss is some(lost) { plans.can_take(stops, rooms, at, most - lost) } else { true }
 }

@@ -201,3 +201,29 @@ pub spec fn is_way_to_add(
     and takes(other, wanted)
     and every at in 0..first { at == wanted or takes(other, at) == takes(plan.is_taken, at) }
 }
+
+pub spec fn costs_at_least(venue: Venue, plan: Plan, wanted: Int, first: Int, cost: Int) -> Bool {
+  opaque
+  every other: Rival {
+    if is_way_to_add(venue, plan, wanted, first, other.is_taken) {
+      value(venue.stops, other.is_taken) <= value(venue.stops, plan.is_taken) - cost
+    }
+  }
+}
+
+// Whether some feasible set has stop `wanted`, and is worth `total`.
+pub spec fn can_take(stops: [Stop], rooms: Int, wanted: Int, total: Int) -> Bool {
+  opaque
+  any other: Rival {
+    is_feasible(stops, rooms, other.is_taken)
+      and takes(other.is_taken, wanted)
+      and value(stops, other.is_taken) == total
+  }
+}
+
+pub spec fn is_most(stops: [Stop], rooms: Int, total: Int) -> Bool {
+  opaque
+  every other: Rival {
+    if is_feasible(stops, rooms, other.is_taken) { value(stops, other.is_taken) <= total }
+  }
+}

@@ -1,10 +1,20 @@
 // Finds the cheapest way to make room in a plan for one more stop, by Dijkstra's algorithm.
 
-import ./plans { Move, Plan, Venue }
-import ./routes { Gain, Total }
+part lemmas/searches
+
+import ./plans {
+  Move, Plan, Rival, Venue, cost_at, given_up, is_open, is_priced, is_venue, is_way_to_add,
+  is_whole, undoes, value,
+}
+import ./routes { Gain, Stop, Total, leads_forward }
+
+// This is more than any two sets can differ by.
+pub const no_limit: Total = 1 << 121
+
+pub type Cost = Total where -no_limit <= it <= no_limit
 
 // A position that the search has reached, the last move on the way, and what all the moves cost.
-pub data Visit { to: Size, move: Move, cost: Total }
+pub data Visit { to: Size, move: Move, cost: Cost }
 
 // One of these serves for many searches, so that each takes time only for the positions it visits.
 pub data Search {
@@ -25,47 +35,326 @@ pub fn Search.run(
   rents: [Gain],
   wanted: Size,
   first: Size,
-  limit: Total,
+  limit: Cost,
 ) -> Total? {
-  stops = venue.stops
+  proved require is_venue(venue), is_whole(venue, plan), is_priced(venue, plan, rents, first)
+  proved require wanted < venue.stops.size, not plan.is_taken[wanted]
+  proved require @slots.size == venue.stops.size + 1
+  claim @is_tree(venue, plan, wanted, first) and @has_true_costs(venue.stops, rents)
+  claim every visit in @visits { visit.cost <= limit }
+  claim if result is some(cost) {
+    @visits.last() is some(last) and last.to == wanted and last.cost == cost
+  }
+
+  claim @misses_nothing(venue, plan, rents, wanted, first, result else (limit + 1))
+
   @visits.clear()
   adding = Move { kind: :add, at: wanted }
-  start = Visit { to: adding.to(stops), move: adding, cost: adding.cost(stops, rents) }
-  if start.cost > limit { return none }
+  var visit = Visit {
+    to: adding.to(venue.stops),
+    move: adding,
+    cost: adding.cost(venue.stops, rents),
+  }
+
+  if visit.cost > limit { return none }
 
   var queue = Heap<Visit>()
-  queue.push(start, is_sooner)
-  while queue.pop(is_sooner) is some(visit) {
-    if @has_visited(visit.to) { continue }
-    @slots[visit.to] = @visits.size
-    @visits.push(visit)
-    if visit.to == wanted { return visit.cost }
-
-    for move in venue.moves[visit.to] {
-      to = move.to(stops)
-      if @has_visited(to) or not plan.allows(venue, first, move) { continue }
-      cost = visit.cost + move.cost(stops, rents)
-      if cost <= limit { queue.push(Visit { to, move, cost }, is_sooner) }
+  @record(visit)
+  while visit.to != wanted {
+    invariant @is_tree(venue, plan, wanted, first)
+    invariant @has_true_costs(venue.stops, rents)
+    invariant @visits.size > 0 and @visits[@visits.size - 1] == visit
+    invariant every earlier in @visits { earlier.cost <= visit.cost <= limit }
+    invariant visit.to == wanted or not @knows(wanted)
+    invariant is_heap(queue.items(), is_sooner)
+    invariant every next in queue.items() {
+      @can_queue(venue, plan, rents, first, next) and visit.cost <= next.cost <= limit
     }
+
+    invariant every move: Move {
+      if is_open(venue, plan, first, move)
+          and @knows(move.from(venue.stops))
+          and move.from(venue.stops) != visit.to {
+        @has_tried(venue.stops, rents, limit, queue.items(), move)
+      }
+    }
+
+    decreases @slots.size - @visits.size
+
+    proof visits_are_few(self)
+    @queue_moves(venue, plan, rents, first, limit, visit, edit queue)
+    visit = try @next_visit(edit queue)
+    @record(visit)
+    proof visits_are_few(self)
+  }
+
+  visit.cost
+}
+
+// Queues each open move from `from` that leads somewhere new, and stays within the limit.
+fn Search.queue_moves(
+  self,
+  venue: Venue,
+  plan: Plan,
+  rents: [Gain],
+  first: Size,
+  limit: Cost,
+  from: Visit,
+  edit queue: Heap<Visit>,
+) {
+  proved require is_venue(venue), is_whole(venue, plan), is_priced(venue, plan, rents, first)
+  proved require @slots.size == venue.stops.size + 1, is_heap(queue.items(), is_sooner)
+  proved require @knows(from.to), @cost_to(from.to) == from.cost
+  claim is_heap(queue.items(), is_sooner)
+  claim every next in (old queue).items() { queue.items().has(next) }
+  claim every next in queue.items() {
+    (old queue).items().has(next)
+      or (@can_queue(venue, plan, rents, first, next) and from.cost <= next.cost <= limit)
+  }
+
+  claim every move: Move {
+    if is_open(venue, plan, first, move)
+        and move.from(venue.stops) == from.to
+        and not @knows(move.to(venue.stops)) {
+      @has_tried(venue.stops, rents, limit, queue.items(), move)
+    }
+  }
+
+  for at, move in venue.moves[from.to] {
+    invariant is_heap(queue.items(), is_sooner)
+    invariant every next in (old queue).items() { queue.items().has(next) }
+    invariant every next in queue.items() {
+      (old queue).items().has(next)
+        or (@can_queue(venue, plan, rents, first, next) and from.cost <= next.cost <= limit)
+    }
+
+    invariant every done in venue.moves[from.to][..at] {
+      if is_open(venue, plan, first, done) and not @knows(done.to(venue.stops)) {
+        @has_tried(venue.stops, rents, limit, queue.items(), done)
+      }
+    }
+
+    to = move.to(venue.stops)
+    if @has_visited(to) or not plan.allows(venue, first, move) { continue }
+    cost = from.cost + move.cost(venue.stops, rents)
+    if cost <= limit { queue.push(Visit { to, move, cost }, is_sooner) }
+  }
+}
+
+// Takes from the queue until it finds a position that hasn't been visited.
+fn Search.next_visit(self, edit queue: Heap<Visit>) -> Visit? {
+  proved require is_heap(queue.items(), is_sooner),
+    every next in queue.items() { next.to < @slots.size }
+  claim is_heap(queue.items(), is_sooner)
+  claim every next in queue.items() { (old queue).items().has(next) }
+  claim every next in (old queue).items() {
+    @knows(next.to) or result == next or queue.items().has(next)
+  }
+
+  claim if result is some(visit) {
+    (old queue).items().has(visit)
+      and not @knows(visit.to)
+      and every next in queue.items() { visit.cost <= next.cost }
+  } else {
+    queue.items().is_empty()
+  }
+
+  while queue.pop(is_sooner) is some(visit) {
+    invariant is_heap(queue.items(), is_sooner)
+    invariant every next in queue.items() { (old queue).items().has(next) }
+    invariant every next in (old queue).items() { @knows(next.to) or queue.items().has(next) }
+    decreases queue.size
+
+    if not @has_visited(visit.to) { return visit }
   }
 
   none
 }
 
+fn Search.record(edit self, visit: Visit) {
+  proved require @is_indexed(), visit.to < @slots.size, not @knows(visit.to)
+  claim @is_indexed() and @visits == old @visits + [visit]
+  claim @slots == (old @slots).with_item_at(visit.to, old @visits.size)
+  claim @knows(visit.to) and @cost_to(visit.to) == visit.cost
+  claim every other: Size {
+    other == visit.to
+      or (@knows(other) == (old self).knows(other) and @cost_to(other) == (old self).cost_to(other))
+  }
+
+  @slots[visit.to] = @visits.size
+  @visits.push(visit)
+}
+
 // Makes the moves that the latest search found.
 pub fn Search.make_moves(self, venue: Venue, edit plan: Plan) {
+  proved require leads_forward(venue.stops), is_whole(venue, plan), @visits.size > 0
+
+  spec wanted = @visits[@visits.size - 1].to
+
+  proved require @is_tree(venue, plan, wanted, 0)
+  claim is_whole(venue, plan) and plan.is_taken[wanted]
+  claim value(venue.stops, plan.is_taken)
+    == value(venue.stops, old plan.is_taken) - @given_up_to(venue.stops, @visits.size - 1)
+  claim @explains(venue, old plan, plan)
+
   var slot = @visits.size - 1
   loop {
+    invariant 0 <= slot < @visits.size and @is_partway(venue, plan, wanted, slot)
+    invariant value(venue.stops, plan.is_taken) - @given_up_to(venue.stops, slot)
+      == value(venue.stops, old plan.is_taken) - @given_up_to(venue.stops, @visits.size - 1)
+    invariant @explains(venue, old plan, plan)
+    decreases slot
+
+    spec before = plan
     move = @visits[slot].move
     plan.make(move)
+    proof one_move_back(self, venue, before, plan, wanted, slot)
     if slot == 0 { return }
     slot = @slots[move.from(venue.stops)]
   }
 }
 
 fn Search.has_visited(self, position: Size) -> Bool {
+  require position < @slots.size
+
   @visits.get(@slots[position]) is some(visit) and visit.to == position
 }
 
 // A tie goes to the earlier position, which heads straight for the stop while a room stands free.
 fn is_sooner(a: Visit, b: Visit) -> Bool { a.cost < b.cost or (a.cost == b.cost and a.to < b.to) }
+
+// The claims above are written in terms of these definitions.
+
+pub spec fn Search.knows(self, position: Int) -> Bool {
+  0 <= position < @slots.size
+    and @slots[position] < @visits.size
+    and @visits[@slots[position]].to == position
+}
+
+pub spec fn Search.cost_to(self, position: Int) -> Int {
+  if @knows(position) { @visits[@slots[position]].cost } else { 0 }
+}
+
+pub spec fn Search.is_indexed(self) -> Bool {
+  every slot, visit in @visits { visit.to < @slots.size and @slots[visit.to] == slot }
+}
+
+// Whether the first visit adds stop `wanted`, and each of the others goes on from an earlier one.
+pub spec fn Search.is_linked(self, stops: [Stop], wanted: Size) -> Bool {
+  @slots.size == stops.size + 1 and @is_indexed() and every slot, visit in @visits {
+    visit.move.at < stops.size
+      and visit.to == visit.move.to(stops)
+      and if slot == 0 {
+        visit.move == Move { kind: :add, at: wanted }
+      } else {
+        @knows(visit.move.from(stops)) and @slots[visit.move.from(stops)] < slot
+      }
+  }
+}
+
+pub spec fn Search.is_tree(self, venue: Venue, plan: Plan, wanted: Size, first: Size) -> Bool {
+  @is_linked(venue.stops, wanted) and every slot, visit in @visits {
+    is_open(venue, plan, 0, visit.move) and (slot == 0 or is_open(venue, plan, first, visit.move))
+  }
+}
+
+pub spec fn Search.has_true_costs(self, stops: [Stop], rents: [Int]) -> Bool {
+  every slot, visit in @visits {
+    visit.cost >= @visits[0].cost
+      and visit.cost
+        == if slot == 0 {
+          cost_at(stops, rents, visit.move)
+        } else {
+          @cost_by(stops, rents, visit.move)
+        }
+  }
+}
+
+// What it costs to reach a move's start, and then to make it.
+pub spec fn Search.cost_by(self, stops: [Stop], rents: [Int], move: Move) -> Int {
+  if move.at < stops.size { @cost_to(move.from(stops)) + cost_at(stops, rents, move) } else { 0 }
+}
+
+spec fn Search.can_queue(
+  self,
+  venue: Venue,
+  plan: Plan,
+  rents: [Int],
+  first: Size,
+  next: Visit,
+) -> Bool {
+  is_open(venue, plan, first, next.move)
+    and next.to == next.move.to(venue.stops)
+    and @knows(next.move.from(venue.stops))
+    and next.cost == @cost_by(venue.stops, rents, next.move)
+}
+
+// Whether a move is no better than the way that was found, costs too much, or is still queued.
+spec fn Search.has_tried(
+  self,
+  stops: [Stop],
+  rents: [Int],
+  limit: Int,
+  queued: [Visit],
+  move: Move,
+) -> Bool {
+  cost = @cost_by(stops, rents, move)
+  move.at < stops.size
+    and if @knows(move.to(stops)) {
+      @cost_to(move.to(stops)) <= cost
+    } else {
+      cost > limit or any next in queued { next.move == move }
+    }
+}
+
+// How much less than `cap` it costs to reach a position, or 0 if it wasn't visited.
+pub spec fn Search.saving(self, cap: Int, position: Int) -> Int {
+  if @knows(position) { cap - @cost_to(position) } else { 0 }
+}
+
+// Whether every position that costs less than `cap` was reached in the cheapest way, and `wanted`
+// isn't one of them.
+pub spec fn Search.misses_nothing(
+  self,
+  venue: Venue,
+  plan: Plan,
+  rents: [Int],
+  wanted: Size,
+  first: Size,
+  cap: Int,
+) -> Bool {
+  stops = venue.stops
+  wanted < stops.size
+    and (every visit in @visits { visit.cost <= cap })
+    and @saving(cap, wanted) == 0
+    and (@visits.size > 0 or cost_at(stops, rents, Move { kind: :add, at: wanted }) >= cap)
+    and every move: Move {
+      if is_open(venue, plan, first, move) {
+        @saving(cap, move.from(stops)) - cost_at(stops, rents, move) <= @saving(cap, move.to(stops))
+      }
+    }
+}
+
+// The value that's given up by all the moves that lead to a visit.
+pub spec fn Search.given_up_to(self, stops: [Stop], slot: Int) -> Int {
+  decreases max(slot, 0)
+
+  visit = @visits.get(slot) else return 0
+  given_up(stops, visit.move)
+    + if visit.move.at < stops.size
+        and @slots.get(visit.move.from(stops)) is some(earlier)
+        and earlier < slot {
+          @given_up_to(stops, earlier)
+        } else {
+          0
+        }
+}
+
+// Whether the plan has only changed by moves that the search found.
+pub spec fn Search.explains(self, venue: Venue, before: Plan, after: Plan) -> Bool {
+  every move: Move {
+    if is_open(venue, after, 0, move) and not is_open(venue, before, 0, move) {
+      any visit in @visits { undoes(move, visit.move) }
+    }
+  }
+}

@@ -17,6 +17,19 @@ pub spec fn is_after(after: Plan, before: Plan, move: Move) -> Bool {
   }
 }
 
+pub spec fn after(plan: Plan, move: Move) -> Plan {
+  require move.at < plan.is_taken.size, move.at < plan.loads.size
+  require Int.min_value() < plan.loads[move.at] < Int.max_value()
+  claim is_after(result, plan, move)
+
+  at = move.at
+  match move.kind {
+    :add | :drop => Plan { ..plan, is_taken: plan.is_taken.with_item_at(at, move.kind is :add) }
+    :free => Plan { ..plan, loads: plan.loads.with_item_at(at, plan.loads[at] - 1) }
+    :fill => Plan { ..plan, loads: plan.loads.with_item_at(at, plan.loads[at] + 1) }
+  }
+}
+
 pub proof fn load_with(stops: [Stop], is_taken: [Bool], at: Int, is_in: Bool, position: Int) {
   require 0 <= at < stops.size, is_taken.size == stops.size
   claim load(stops, is_taken.with_item_at(at, is_in), position)
@@ -47,13 +60,13 @@ proof fn value_with(stops: [Stop], is_taken: [Bool], at: Int, is_in: Bool) {
   )
 }
 
-pub proof fn move_shifts_shortage(venue: Venue, before: Plan, after: Plan, from: Int, move: Move) {
+pub proof fn move_shifts_shortage(venue: Venue, before: Plan, after: Plan, to: Int, move: Move) {
   stops = venue.stops
 
   require leads_forward(stops), is_open(venue, before, 0, move), is_after(after, before, move)
-  require is_short(venue, before, from, move.from(stops))
+  require is_short(venue, before, move.to(stops), to)
 
-  claim is_short(venue, after, from, move.to(stops))
+  claim is_short(venue, after, move.from(stops), to)
   claim value(stops, after.is_taken) == value(stops, before.is_taken) - given_up(stops, move)
 
   if move.kind is :add | :drop {
@@ -200,6 +213,30 @@ spec fn profit(stops: [Stop], is_taken: [Bool], rents: [Int], at: Int) -> Int {
   value_at(stops, is_taken, at) - paid_by(stops, is_taken, rents, at)
 }
 
+proof fn plan_profits_most(
+  venue: Venue,
+  plan: Plan,
+  rents: [Int],
+  first: Size,
+  other: [Bool],
+  at: Size,
+) {
+  stops = venue.stops
+
+  require is_whole(venue, plan),
+    is_priced(venue, plan, rents, first),
+    is_feasible(stops, venue.rooms, other)
+  require at < stops.size, at >= first or other[at] == plan.is_taken[at]
+
+  claim profit(stops, other, rents, at) <= profit(stops, plan.is_taken, rents, at)
+
+  if other[at] != plan.is_taken[at] {
+    move = Move { kind: if other[at] { :add } else { :drop }, at }
+    prove is_open(venue, plan, first, move)
+    prove cost_at(stops, rents, move) >= 0
+  }
+}
+
 proof fn profits_add_up(stops: [Stop], ours: [Bool], theirs: [Bool], rents: [Int], wanted: Int) {
   require 0 <= wanted < stops.size
   require every at in 0..stops.size {
@@ -247,12 +284,33 @@ pub proof fn rents_limit_value(
   prove every at in 0..stops.size {
     at == wanted or profit(stops, other, rents, at) <= profit(stops, plan.is_taken, rents, at)
   } by {
-    if at != wanted and other[at] != plan.is_taken[at] {
-      move = Move { kind: if other[at] { :add } else { :drop }, at }
-      prove is_open(venue, plan, first, move)
-      prove cost_at(stops, rents, move) >= 0
-    }
+    if at != wanted { plan_profits_most(venue, plan, rents, first, other, at) }
   }
 
   profits_add_up(stops, plan.is_taken, other, rents, wanted)
+}
+
+pub proof fn priced_plan_is_best(venue: Venue, plan: Plan, rents: [Int]) {
+  stops = venue.stops
+
+  require leads_forward(stops), is_whole(venue, plan), is_priced(venue, plan, rents, 0)
+
+  claim is_most(stops, venue.rooms, value(stops, plan.is_taken))
+
+  prove every other: Rival {
+    if is_feasible(stops, venue.rooms, other.is_taken) {
+      value(stops, other.is_taken) <= value(stops, plan.is_taken)
+    }
+  } by {
+    plan_pays_most(venue, plan, rents, 0, other.is_taken)
+    prove every at in 0..stops.size {
+      profit(stops, other.is_taken, rents, at) <= profit(stops, plan.is_taken, rents, at)
+    } by {
+      plan_profits_most(venue, plan, rents, 0, other.is_taken, at)
+    }
+
+    if stops.size > 0 {
+      profits_add_up(stops, plan.is_taken, other.is_taken, rents, 0)
+    }
+  }
 }
