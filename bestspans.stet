@@ -12,11 +12,13 @@ must terminate
 // README.md calls the claims proved, so none may become a `tested claim`.
 must be proved
 
-part several, lemmas/sets
+part several, lemmas/sets, lemmas/several
 
 import ./clashes { is_clash_report, required_clash }
-import ./crowds
-import ./packing
+import ./crowds { covers, load, meet_where_busy, takes }
+import ./fitting { Crowd, fits, is_crowd, required_indexes, share_crowd }
+import ./packing { Packing }
+import ./plans { Rival, is_feasible }
 import ./routes { Freedom, Route, Stop, gain, is_route }
 import ./timeline { clash, comes_before, is_in_time_order, is_sound, precedes }
 
@@ -84,38 +86,45 @@ Problem is Shown {
 pub fn choose(items: [Item], gap: Int = 0, rooms: Int = 1) -> Choice fails Problem {
   claim never panics
   claim terminates
-  claim succeeds == is_solvable(items, gap)
+  claim succeeds == is_solvable_in(items, gap, rooms)
   claim (fails :negative_gap) == (gap < 0)
+  claim (fails :no_rooms) == (gap >= 0 and rooms < 1)
   claim if fails :ends_before_start(index) {
     index < items.size and items[index].end < items[index].start and is_sound(items[..index], gap)
   }
 
   claim if fails :required_clash(report) {
-    is_sound(items, gap) and is_clash_report(items, gap, report)
+    is_sound(items, gap) and is_clash_report(items, gap, report, rooms)
   }
 
   claim if succeeds {
-    is_allowed(items, gap, result.picks) and is_in_time_order(items, result.picks)
+    is_allowed_in(items, gap, result.picks, rooms) and is_in_time_order(items, result.picks)
   }
 
   claim if succeeds {
-    result.total == worth(items, result.picks) and is_unbeaten(items, gap, result.total)
+    result.total == worth(items, result.picks) and is_unbeaten_in(items, gap, result.total, rooms)
   }
 
-  claim if succeeds { wins_ties(items, gap, result.picks) }
+  claim if succeeds { wins_ties_in(items, gap, result.picks, rooms) }
 
-  // Nobody arrives before an earlier pick has cleared out. This doesn't depend on `clash`.
+  claim if succeeds { are_lowest_rooms(items, gap, result.picks, result.rooms) }
+
+  // Nobody is sent to a room that doesn't exist, or arrives before an earlier pick has cleared out
+  // of theirs. This doesn't depend on `clash`, or on crowds.
   claim if succeeds {
-    every at, later in result.picks {
-      every earlier in result.picks[..at] { items[later].start - items[earlier].end >= gap }
+    result.rooms.size == result.picks.size and every at, later in result.picks {
+      result.rooms[at] < rooms and every k in 0..at {
+        result.rooms[k] != result.rooms[at]
+          or items[later].start - items[result.picks[k]].end >= gap
+      }
     }
   }
 
   claim if succeeds { are_the_rest(items, result.picks, result.rejected) }
   claim if succeeds {
     every rejection in result.rejected {
-      are_blockers(items, gap, result.picks, rejection.item, rejection.blockers())
-        and is_loss(items, gap, result.total, rejection.item, rejection.loss)
+      are_blockers_in(items, gap, result.picks, rejection.item, rejection.blockers(), rooms)
+        and is_loss_in(items, gap, result.total, rejection.item, rejection.loss, rooms)
     }
   }
 
@@ -132,8 +141,7 @@ pub fn choose(items: [Item], gap: Int = 0, rooms: Int = 1) -> Choice fails Probl
   groups = clashes.groups(items, order, gap)
   if not groups.is_empty() { fail :required_clash(groups) }
 
-  var stops = stops_for(items, order, gap)
-  routes.bar_jumps(edit stops)
+  stops = stops_for_one_room(items, order, gap)
   ahead = routes.best_ahead(stops)
   route = routes.best_route(stops, ahead)
   picks = route.map(at => order[at])
@@ -152,8 +160,9 @@ pub fn choose(items: [Item], gap: Int = 0, rooms: Int = 1) -> Choice fails Probl
 
 // Turns each item into a stop, in time order, so that the best set is the best route.
 fn stops_for(items: [Item], order: [Size], gap: Int) -> List<Stop> {
-  proved require is_solvable(items, gap), is_in_time_order(items, order)
-  claim routes.is_row(result) and stands_for(result, items, order, gap)
+  proved require is_sound(items, gap), is_in_time_order(items, order)
+  claim routes.leads_forward(result) and stands_for(result, items, order, gap)
+  claim every stop in result { stop.freedom is not :barred }
 
   // The binary searches are many times faster on a sorted copy than they are through the indexes.
   sorted = order.map(index => items[index])
@@ -168,6 +177,15 @@ fn stops_for(items: [Item], order: [Size], gap: Int) -> List<Stop> {
     stops.push(Stop { value: item.value, next: timeline.next_clear(sorted, at, gap), freedom })
   }
 
+  stops
+}
+
+fn stops_for_one_room(items: [Item], order: [Size], gap: Int) -> List<Stop> {
+  proved require is_solvable(items, gap), is_in_time_order(items, order)
+  claim routes.is_row(result) and stands_for(result, items, order, gap)
+
+  var stops = stops_for(items, order, gap)
+  routes.bar_jumps(edit stops)
   stops
 }
 
@@ -222,21 +240,18 @@ fn marks(size: Size, indexes: [Size]) -> List<Bool> {
 
 // The claims above are written in terms of these definitions.
 
-pub spec fn is_solvable(items: [Item], gap: Int) -> Bool {
-  is_sound(items, gap) and every a in 0..items.size {
-    every b in 0..items.size { not required_clash(items, gap, a, b) }
-  }
+pub spec fn is_solvable_in(items: [Item], gap: Int, rooms: Int) -> Bool {
+  is_sound(items, gap) and rooms >= 1 and fits(items, gap, rooms, required_indexes(items))
 }
 
-// Whether `set`, in any order, names different items that don't clash, and has each required one.
-pub spec fn is_allowed(items: [Item], gap: Int, set: [Int]) -> Bool {
+// Whether `set`, in any order, names different items that fit, and has each required one.
+pub spec fn is_allowed_in(items: [Item], gap: Int, set: [Int], rooms: Int) -> Bool {
   opaque
   (every index in set { 0 <= index < items.size })
     and (every j in 0..set.size {
-      every i in 0..j {
-        set[i] != set[j] and not clash(items[set[i]], items[set[j]], gap)
-      }
+      every i in 0..j { set[i] != set[j] }
     })
+    and fits(items, gap, rooms, set)
     and every index, item in items {
       if item.is_required { set.has(index) }
     }
@@ -249,19 +264,20 @@ pub spec fn worth(items: [Item], set: [Int]) -> Int {
 // Any list of indexes. Unlike a List in code, it has no limits that a claim would have to mention.
 pub spec data Selection { set: List<Int> }
 
-pub spec fn is_unbeaten(items: [Item], gap: Int, total: Int) -> Bool {
+pub spec fn is_unbeaten_in(items: [Item], gap: Int, total: Int, rooms: Int) -> Bool {
   opaque
   every other: Selection {
-    if is_allowed(items, gap, other.set) { worth(items, other.set) <= total }
+    if is_allowed_in(items, gap, other.set, rooms) { worth(items, other.set) <= total }
   }
 }
 
 // Whether `set` beats each other allowed set of the same worth, by having the earliest item that
 // the two don't share.
-pub spec fn wins_ties(items: [Item], gap: Int, set: [Int]) -> Bool {
+pub spec fn wins_ties_in(items: [Item], gap: Int, set: [Int], rooms: Int) -> Bool {
   opaque
   every other: Selection {
-    if is_allowed(items, gap, other.set) and worth(items, other.set) == worth(items, set) {
+    if is_allowed_in(items, gap, other.set, rooms)
+        and worth(items, other.set) == worth(items, set) {
       has_first_difference(items, set, other.set)
     }
   }
@@ -274,11 +290,116 @@ pub spec fn has_first_difference(items: [Item], set: [Int], other: [Int]) -> Boo
   }
 }
 
+// Whether each pick is `given` the lowest room in which it clashes with no earlier pick.
+pub spec fn are_lowest_rooms(items: [Item], gap: Int, picks: [Size], given: [Size]) -> Bool {
+  given.size == picks.size
+    and every at in 0..picks.size { has_lowest_room(items, gap, picks, given, at) }
+}
+
+pub spec fn has_lowest_room(
+  items: [Item],
+  gap: Int,
+  picks: [Size],
+  given: [Size],
+  at: Int,
+) -> Bool {
+  require 0 <= at < given.size
+
+  (every k in 0..at {
+    given[k] != given[at] or not picks_clash(items, gap, picks, k, at)
+  })
+    and every room in 0..given[at] {
+      any k in 0..at { given[k] == room and picks_clash(items, gap, picks, k, at) }
+    }
+}
+
+pub spec fn picks_clash(items: [Item], gap: Int, picks: [Size], i: Int, j: Int) -> Bool {
+  0 <= i < j < picks.size
+    and picks[i] < items.size
+    and picks[j] < items.size
+    and clash(items[picks[i]], items[picks[j]], gap)
+}
+
 // Whether `rejected` has each item that isn't a pick, once, and in time order.
 pub spec fn are_the_rest(items: [Item], picks: [Size], rejected: [Rejection]) -> Bool {
   rest = rejected.map(each => each.item)
   is_in_time_order(items, rest)
     and every index in 0..items.size { rest.has(index) != picks.has(index) }
+}
+
+pub spec fn are_blockers_in(
+  items: [Item],
+  gap: Int,
+  picks: [Size],
+  index: Int,
+  blockers: [Size],
+  rooms: Int,
+) -> Bool {
+  opaque
+  0 <= index < items.size
+    and blockers == picks.filter(pick => blocks(items, gap, picks, index, pick, rooms))
+}
+
+// Whether `pick` is in a crowd that's made of item `index` and picks.
+pub spec fn blocks(
+  items: [Item],
+  gap: Int,
+  picks: [Size],
+  index: Int,
+  pick: Int,
+  rooms: Int,
+) -> Bool {
+  share_crowd(items, gap, rooms, joined(picks, index), index, pick)
+}
+
+pub spec fn joined(set: [Int], index: Int) -> [Int] { set + [index] }
+
+// Whether the best allowed set that has item `index` is worth `best - loss`. None means that no
+// allowed set has it.
+pub spec fn is_loss_in(
+  items: [Item],
+  gap: Int,
+  best: Int,
+  index: Int,
+  loss: Total?,
+  rooms: Int,
+) -> Bool {
+  opaque
+  (every other: Selection {
+    if is_allowed_in(items, gap, other.set, rooms) and other.set.has(index) {
+      loss is some(lost) and worth(items, other.set) <= best - lost
+    }
+  })
+    and if loss is some(lost) {
+      has_set_with_in(items, gap, index, best - lost, rooms)
+    } else {
+      true
+    }
+}
+
+pub spec fn has_set_with_in(items: [Item], gap: Int, index: Int, total: Int, rooms: Int) -> Bool {
+  opaque
+  any other: Selection {
+    is_allowed_in(items, gap, other.set, rooms)
+      and other.set.has(index)
+      and worth(items, other.set) == total
+  }
+}
+
+// These are the same for one room. Callers that give no count may name them in their own claims.
+
+pub spec fn is_solvable(items: [Item], gap: Int) -> Bool { is_solvable_in(items, gap, 1) }
+
+pub spec fn is_allowed(items: [Item], gap: Int, set: [Int]) -> Bool {
+  is_allowed_in(items, gap, set, 1)
+}
+
+pub spec fn is_unbeaten(items: [Item], gap: Int, total: Int) -> Bool {
+  is_unbeaten_in(items, gap, total, 1)
+}
+
+pub spec fn wins_ties(items: [Item], gap: Int, set: [Int]) -> Bool {
+  wins_ties_in(items, gap, set, 1)
 }
 
 pub spec fn are_blockers(
@@ -288,25 +409,13 @@ pub spec fn are_blockers(
   index: Int,
   blockers: [Size],
 ) -> Bool {
-  opaque
-  item = items.get(index) else return false
-  blockers == picks.filter(pick => items.get(pick) is some(other) and clash(item, other, gap))
+  are_blockers_in(items, gap, picks, index, blockers, 1)
 }
 
-// Whether the best allowed set that has item `index` is worth `best - loss`. None means that no
-// allowed set has it.
 pub spec fn is_loss(items: [Item], gap: Int, best: Int, index: Int, loss: Total?) -> Bool {
-  opaque
-  (every other: Selection {
-    if is_allowed(items, gap, other.set) and other.set.has(index) {
-      loss is some(lost) and worth(items, other.set) <= best - lost
-    }
-  }) and if loss is some(lost) { has_set_with(items, gap, index, best - lost) } else { true }
+  is_loss_in(items, gap, best, index, loss, 1)
 }
 
 pub spec fn has_set_with(items: [Item], gap: Int, index: Int, total: Int) -> Bool {
-  opaque
-  any other: Selection {
-    is_allowed(items, gap, other.set) and other.set.has(index) and worth(items, other.set) == total
-  }
+  has_set_with_in(items, gap, index, total, 1)
 }

@@ -1,6 +1,9 @@
 // Finds the required items that clash with one another. It reports groups and not pairs, since n
 // items can make nearly n * n / 2 pairs.
 
+part lemmas/clashes
+
+import ./fitting { required_indexes, share_crowd }
 import ./timeline { Item, clash, comes_before, is_in_time_order, is_sound, precedes }
 
 // Splits the required items into runs that are linked by clashes, and returns the runs that have
@@ -8,14 +11,14 @@ import ./timeline { Item, clash, comes_before, is_in_time_order, is_sound, prece
 pub fn groups(items: [Item], order: [Size], gap: Int) -> List<List<Size>> {
   proved require is_sound(items, gap), is_in_time_order(items, order)
   proved require every index in 0..items.size { order.has(index) }
-  claim is_clash_report(items, gap, result)
+  claim is_clash_report(items, gap, result, 1)
 
   required = required_items(items, order)
   var found = List<List<Size>>(), from = 0
   while from < required.size {
     invariant 0 <= from <= required.size
     invariant every group in found {
-      is_clashing_group(items, gap, group) and is_linked(items, gap, group)
+      is_clashing_group(items, gap, group, 1) and is_linked(items, gap, group, 1)
     }
 
     invariant are_in_time_order(items, found)
@@ -37,8 +40,8 @@ pub fn groups(items: [Item], order: [Size], gap: Int) -> List<List<Size>> {
 
     to = run_end(items, required, gap, from)
     if to - from > 1 {
-      prove is_clashing_group(items, gap, required[from..to])
-      prove is_linked(items, gap, required[from..to])
+      prove is_clashing_group(items, gap, required[from..to], 1)
+      prove is_linked(items, gap, required[from..to], 1)
       found.push(required[from..to])
     }
 
@@ -87,42 +90,52 @@ fn run_end(items: [Item], order: [Size], gap: Int, from: Int) -> Int {
 
 // The claims above are written in terms of these definitions.
 
-pub spec fn required_clash(items: [Item], gap: Int, a: Int, b: Int) -> Bool {
-  0 <= a < items.size
-    and 0 <= b < items.size
-    and a != b
-    and items[a].is_required
-    and items[b].is_required
-    and clash(items[a], items[b], gap)
+// Whether two items are in a crowd of required items. Below, that's what it means for them to
+// clash.
+pub spec fn required_clash(items: [Item], gap: Int, a: Int, b: Int, rooms: Int) -> Bool {
+  opaque
+
+  claim if result { 0 <= a < items.size and 0 <= b < items.size }
+  claim if rooms == 1 {
+    result
+      == (0 <= a < items.size
+        and 0 <= b < items.size
+        and a != b
+        and items[a].is_required
+        and items[b].is_required
+        and clash(items[a], items[b], gap))
+  }
+
+  share_crowd(items, gap, rooms, required_indexes(items), a, b)
 }
 
 // Whether every two required items that clash share a group, nothing else is in one, no group joins
 // unrelated clashes, and all of it is in time order. Only one report meets all of these.
-pub spec fn is_clash_report(items: [Item], gap: Int, report: [List<Size>]) -> Bool {
+pub spec fn is_clash_report(items: [Item], gap: Int, report: [List<Size>], rooms: Int) -> Bool {
   (every group in report {
-    is_clashing_group(items, gap, group) and is_linked(items, gap, group)
+    is_clashing_group(items, gap, group, rooms) and is_linked(items, gap, group, rooms)
   })
     and are_in_time_order(items, report)
     and every a in 0..items.size {
       every b in 0..items.size {
-        if required_clash(items, gap, a, b) { are_together(report, a, b) }
+        if required_clash(items, gap, a, b, rooms) { are_together(report, a, b) }
       }
     }
 }
 
-spec fn is_clashing_group(items: [Item], gap: Int, group: [Size]) -> Bool {
+spec fn is_clashing_group(items: [Item], gap: Int, group: [Size], rooms: Int) -> Bool {
   opaque
   group.size > 0 and every a in group {
-    any b in group { required_clash(items, gap, a, b) }
+    any b in group { required_clash(items, gap, a, b, rooms) }
   }
 }
 
 // Whether each item after the first clashes with one before it, so that a chain of clashes leads
 // from any item to the first.
-spec fn is_linked(items: [Item], gap: Int, group: [Size]) -> Bool {
+spec fn is_linked(items: [Item], gap: Int, group: [Size], rooms: Int) -> Bool {
   opaque
   every j in 1..group.size {
-    any i in 0..j { required_clash(items, gap, group[i], group[j]) }
+    any i in 0..j { required_clash(items, gap, group[i], group[j], rooms) }
   }
 }
 
@@ -143,14 +156,21 @@ spec fn are_together(report: [List<Size>], a: Int, b: Int) -> Bool {
 }
 
 // If no clash joins `half` to the rest of a linked group, then all of the group is on one side.
-pub proof fn links_cross(items: [Item], gap: Int, group: [Size], half: [Size], count: Int) {
-  require is_linked(items, gap, group), 0 <= count <= group.size
+pub proof fn links_cross(
+  items: [Item],
+  gap: Int,
+  group: [Size],
+  half: [Size],
+  count: Int,
+  rooms: Int,
+) {
+  require is_linked(items, gap, group, rooms), 0 <= count <= group.size
   decreases count
   claim (every j in 0..count { half.has(group[j]) == half.has(group[0]) }) or any a in group {
     any b in group {
-      half.has(a) and not half.has(b) and required_clash(items, gap, a, b)
+      half.has(a) and not half.has(b) and required_clash(items, gap, a, b, rooms)
     }
   }
 
-  if count > 0 { links_cross(items, gap, group, half, count - 1) }
+  if count > 0 { links_cross(items, gap, group, half, count - 1, rooms) }
 }

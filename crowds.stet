@@ -37,18 +37,26 @@ pub fn loads(stops: [Stop], is_taken: [Bool]) -> List<Int> {
   found
 }
 
-// Returns the required stops that are in a crowd of them, grouped by the crowds that link them.
-pub fn required_groups(stops: [Stop], rooms: Int) -> List<List<Size>> {
+// Returns an item to stand in for each stop. They're cut short, so that two required ones clash
+// just if their stops share a crowd of required stops.
+pub fn cut_to_crowds(stops: [Stop], rooms: Int) -> List<Item> {
+  proved require leads_forward(stops)
+  claim timeline.is_sound(result, 0) and are_cut_to_crowds(stops, rooms, result)
+
   is_required = stops.map(stop => stop.freedom is :required)
   ends = busy_ends(stops, is_required, rooms)
+  prove every a in 0..stops.size {
+    every b in 0..stops.size {
+      meet_where_busy(stops, required(stops), rooms, a, b) == (max(a, b) < min(ends[a], ends[b]))
+    }
+  } by {
+    ends_show_meeting(stops, is_required, rooms, ends, a, b)
+  }
 
-  // Once they're cut short, two stops clash just if they share a crowd, as they do in one room.
-  cut_short = List.filled_by(stops.size, at => {
+  List.filled_by(stops.size, at => {
     is_crowded = is_required[at] and at < ends[at]
     Item { start: at, end: ends[at], value: 0, is_required: is_crowded }
   })
-
-  clashes.groups(cut_short, List<Size>.filled_by(stops.size, at => at), 0)
 }
 
 // Returns, for each stop that isn't taken, the taken ones that it would be in a crowd with.
@@ -166,3 +174,18 @@ pub spec fn is_rising(positions: [Int]) -> Bool {
 }
 
 pub spec fn required(stops: [Stop]) -> [Bool] { stops.map(stop => stop.freedom is :required) }
+
+pub spec fn are_cut_to_crowds(stops: [Stop], rooms: Int, stand_ins: [Item]) -> Bool {
+  is_required = required(stops)
+  stand_ins.size == stops.size
+    and (every at, each in stand_ins { each.start == at })
+    and every a in 0..stops.size {
+      every b in 0..stops.size {
+        clashes.required_clash(stand_ins, 0, a, b, 1)
+          == (a != b
+            and is_required[a]
+            and is_required[b]
+            and meet_where_busy(stops, is_required, rooms, a, b))
+      }
+    }
+}

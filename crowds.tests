@@ -1,5 +1,10 @@
 import ./rows { row }
 
+fn required_groups(stops: [Stop], rooms: Int) -> List<List<Size>> {
+  stand_ins = cut_to_crowds(stops, rooms)
+  clashes.groups(stand_ins, timeline.time_order(stand_ins), 0)
+}
+
 test "a position's load counts the taken stops that cover it" {
   stops = row([(3, 1), (2, 1), (4, 1), (4, 1)])
   expect loads(stops, [true, true, false, true]) == [1, 2, 1, 1]

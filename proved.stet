@@ -4,34 +4,48 @@
 part lemmas/changes
 
 import ./bestspans {
-  Choice, Item, Rejection, Selection, choose, has_set_with, is_allowed, is_loss, is_solvable,
-  is_unbeaten, wins_ties, worth, Total,
+  Choice, Item, Rejection, Selection, choose, has_set_with_in, is_allowed_in, is_loss_in,
+  is_solvable_in, is_unbeaten_in, wins_ties_in, joined, worth, Total,
 }
 import ./clashes { required_clash }
+import ./fitting { crowds_remain, fits, required_indexes, share_crowd }
 import ./timeline { clash, is_sound }
 
 // A rejected item's loss is what solving again with it required would show. It has no loss exactly
 // when that would fail.
-pub proof fn solving_again_shows_the_loss(items: [Item], insisting: [Item], gap: Int, at: Size) {
-  claim if choose(items, gap) returns first
+pub proof fn solving_again_shows_the_loss(
+  items: [Item],
+  insisting: [Item],
+  gap: Int,
+  at: Size,
+  rooms: Int,
+) {
+  claim if choose(items, gap, rooms) returns first
       and first.rejected.get(at) is some(rejection)
       and also_requires(insisting, items, rejection.item) {
-    (if choose(insisting, gap) returns second {
+    (if choose(insisting, gap, rooms) returns second {
       rejection.loss is some(loss) and second.total == first.total - loss
-    }) and (if choose(insisting, gap) fails _ { rejection.loss is none })
+    }) and (if choose(insisting, gap, rooms) fails _ { rejection.loss is none })
   }
 
-  if choose(items, gap) returns first
+  if choose(items, gap, rooms) returns first
       and first.rejected.get(at) is some(rejection)
       and also_requires(insisting, items, rejection.item) {
-    if choose(insisting, gap) returns second {
-      best_again(items, insisting, gap, first.total, rejection.item, rejection.loss, Selection {
-        set: second.picks,
-      })
+    if choose(insisting, gap, rooms) returns second {
+      best_again(
+        items,
+        insisting,
+        gap,
+        first.total,
+        rejection.item,
+        rejection.loss,
+        Selection { set: second.picks },
+        rooms,
+      )
     }
 
     if rejection.loss is some(loss) {
-      solvable_again(items, insisting, gap, rejection.item, first.total - loss)
+      solvable_again(items, insisting, gap, rejection.item, first.total - loss, rooms)
     }
   }
 }
@@ -44,57 +58,64 @@ pub proof fn the_loss_is_what_it_needs(
   gap: Int,
   at: Size,
   rise: Total,
+  rooms: Int,
 ) {
-  claim if choose(items, gap) returns first
+  claim if choose(items, gap, rooms) returns first
       and first.rejected.get(at) is some(loser)
       and raises(raised, items, loser.item, rise) {
-    choose(raised, gap) returns second and shows_rise(second, first.total, loser, rise)
+    choose(raised, gap, rooms) returns second and shows_rise(second, first.total, loser, rise)
   }
 
-  if choose(items, gap) returns first
+  if choose(items, gap, rooms) returns first
       and first.rejected.get(at) is some(loser)
       and raises(raised, items, loser.item, rise) {
-    prove is_solvable(raised, gap)
-    if choose(raised, gap) returns second {
+    crowds_remain(raised, items, gap, rooms, required_indexes(raised), required_indexes(items))
+    prove is_solvable_in(raised, gap, rooms)
+    if choose(raised, gap, rooms) returns second {
       before = Selection { set: first.picks }
       after = Selection { set: second.picks }
-      best_after_rise(items, raised, gap, loser.item, rise, loser.loss, before, after)
+      best_after_rise(items, raised, gap, loser.item, rise, loser.loss, before, after, rooms)
+      prove second.picks.has(loser.item) or second.total == first.total
       prove every again in second.rejected {
         if again.item == loser.item { is_less_by(again.loss, loser.loss, rise) }
       } by {
-        loss_after_rise(items, raised, gap, loser.item, rise, first.total, loser.loss, again.loss)
+        prove second.rejected.map(each => each.item).has(again.item)
+        prove not second.picks.has(loser.item)
+        loss_after_rise(
+          items, raised, gap, loser.item, rise, first.total, loser.loss, again.loss, rooms,
+        )
       }
     }
   }
 }
 
 // Nobody is turned away for nothing: a loser has a pick in its way, unless it would be a cost.
-pub proof fn an_item_that_fits_is_picked(items: [Item], gap: Int, at: Size) {
-  claim if choose(items, gap) returns choice and choice.rejected.get(at) is some(loser) {
+pub proof fn an_item_that_fits_is_picked(items: [Item], gap: Int, at: Size, rooms: Int) {
+  claim if choose(items, gap, rooms) returns choice and choice.rejected.get(at) is some(loser) {
     not loser.blockers().is_empty() or items[loser.item].value < 0
   }
 
-  if choose(items, gap) returns choice and choice.rejected.get(at) is some(loser) {
+  if choose(items, gap, rooms) returns choice and choice.rejected.get(at) is some(loser) {
     if loser.blockers().is_empty() {
-      left_out_is_a_cost(items, gap, Selection { set: choice.picks }, loser.item)
+      left_out_is_a_cost(items, gap, Selection { set: choice.picks }, loser.item, rooms)
     }
   }
 }
 
 // Nobody is made to bear a cost that they didn't ask for.
-pub proof fn a_cost_is_only_picked_if_required(items: [Item], gap: Int, at: Size) {
-  claim if choose(items, gap) returns choice and choice.picks.get(at) is some(pick) {
+pub proof fn a_cost_is_only_picked_if_required(items: [Item], gap: Int, at: Size, rooms: Int) {
+  claim if choose(items, gap, rooms) returns choice and choice.picks.get(at) is some(pick) {
     items[pick].value >= 0 or items[pick].is_required
   }
 
-  if choose(items, gap) returns choice and at < choice.picks.size {
-    optional_pick_is_no_cost(items, gap, Selection { set: choice.picks }, at)
+  if choose(items, gap, rooms) returns choice and at < choice.picks.size {
+    optional_pick_is_no_cost(items, gap, Selection { set: choice.picks }, at, rooms)
   }
 }
 
 // Nobody is told twice that their item clashes.
-pub proof fn no_item_is_reported_twice(items: [Item], gap: Int) {
-  claim if choose(items, gap) fails :required_clash(report) {
+pub proof fn no_item_is_reported_twice(items: [Item], gap: Int, rooms: Int) {
+  claim if choose(items, gap, rooms) fails :required_clash(report) {
     every g, group in report {
       every i, index in group {
         every h, other_group in report {
@@ -106,20 +127,20 @@ pub proof fn no_item_is_reported_twice(items: [Item], gap: Int) {
 }
 
 // Unrelated clashes are kept apart: however a group is split in two, a clash joins the halves.
-pub proof fn no_group_can_be_split(items: [Item], gap: Int, at: Size, half: [Size]) {
-  claim if choose(items, gap) fails :required_clash(report)
+pub proof fn no_group_can_be_split(items: [Item], gap: Int, at: Size, half: [Size], rooms: Int) {
+  claim if choose(items, gap, rooms) fails :required_clash(report)
       and report.get(at) is some(group)
       and (any a in group { half.has(a) })
       and (any b in group { not half.has(b) }) {
     any a in group {
       any b in group {
-        half.has(a) and not half.has(b) and required_clash(items, gap, a, b)
+        half.has(a) and not half.has(b) and required_clash(items, gap, a, b, rooms)
       }
     }
   }
 
-  if choose(items, gap) fails :required_clash(report) and report.get(at) is some(group) {
-    clashes.links_cross(items, gap, group, half, group.size)
+  if choose(items, gap, rooms) fails :required_clash(report) and report.get(at) is some(group) {
+    clashes.links_cross(items, gap, group, half, group.size, rooms)
   }
 }
 

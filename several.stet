@@ -3,37 +3,153 @@
 part of bestspans
 
 fn choose_for_several(items: [Item], order: [Size], gap: Int, rooms: Int) -> Choice fails Problem {
-  stops = stops_for(items, order, gap)
-  groups = crowds.required_groups(stops, rooms)
-  if not groups.is_empty() {
-    fail :required_clash(groups.map(group => group.map(at => order[at])))
+  proved require is_sound(items, gap), rooms >= 1
+  proved require is_in_time_order(items, order), every index in 0..items.size { order.has(index) }
+  claim succeeds == is_solvable_in(items, gap, rooms)
+  claim if fails problem {
+    problem is :required_clash(report) and is_clash_report(items, gap, report, rooms)
   }
 
+  claim if succeeds {
+    is_best(items, gap, rooms, result.picks, result.total)
+      and are_lowest_rooms(items, gap, result.picks, result.rooms)
+      and (every room in result.rooms { room < rooms })
+      and are_explained(items, gap, rooms, result.picks, result.total, result.rejected)
+  }
+
+  stops = stops_for(items, order, gap)
+  groups = crowded_groups(items, order, gap, stops, rooms)
+  proof clashes.report_shows_any_clash(items, gap, groups, rooms)
+  if not groups.is_empty() { fail :required_clash(groups) }
+
+  proof no_crowd_is_no_overload(
+    items,
+    order,
+    gap,
+    stops,
+    rooms,
+    required_indexes(items),
+    crowds.required(stops),
+  )
   best = packing.best(stops, rooms)
-  var picks = List<Size>(), total: Total = 0, rejected = List<Rejection>()
-  for at, blocking in take crowds.blockers(stops, best.is_taken, rooms) {
-    if best.is_taken[at] {
-      picks.push(order[at])
+  (picks, total) = picks_and_total(order, stops, best.is_taken)
+  proof packing_is_best(items, order, gap, stops, rooms, best.is_taken, picks)
+
+  given = lowest_free_rooms(items, picks, gap)
+  prove every at, room in given { room < rooms } by {
+    there_are_rooms_enough(items, gap, rooms, picks, given, at)
+  }
+
+  rejected = crowded_out(items, order, gap, stops, rooms, best)
+  Choice { picks, rooms: given, total, rejected }
+}
+
+// Returns the required items that are in a crowd of them, grouped by the crowds that link them.
+fn crowded_groups(
+  items: [Item],
+  order: [Size],
+  gap: Int,
+  stops: [Stop],
+  rooms: Int,
+) -> List<List<Size>> {
+  proved require is_row_for(stops, items, order, gap), rooms >= 1
+  claim is_clash_report(items, gap, result, rooms)
+
+  stand_ins = crowds.cut_to_crowds(stops, rooms)
+  groups = clashes.groups(stand_ins, List<Size>.filled_by(stops.size, at => at), 0)
+  report = groups.map(group => group.map(at => order[at]))
+  proof stand_ins_clash_alike(items, order, gap, stops, rooms, stand_ins)
+  proof clashes.report_carries_over(stand_ins, groups, items, order, gap, rooms, report)
+  report
+}
+
+fn picks_and_total(order: [Size], stops: [Stop], is_taken: [Bool]) -> (List<Size>, Total) {
+  proved require stops.size == order.size, is_taken.size == order.size
+  claim result.0 == set_of(order, is_taken, order.size) and result.1 == plans.value(stops, is_taken)
+
+  var picks = List<Size>(), total: Total = 0
+  for at, index in order {
+    invariant picks == set_of(order, is_taken, at)
+    invariant total == range_list(0, at).sum(k => plans.value_at(stops, is_taken, k))
+    invariant -at * (1 << 63) <= total <= at * (1 << 63)
+
+    if is_taken[at] {
+      picks.push(index)
       total += stops[at].value
-    } else {
-      rejected.push(Rejection {
-        item: order[at],
-        loss: best.losses[at],
-        picks: Frozen.of(blocking.map(other => order[other])),
-        blockers_from: 0,
-        blockers_to: blocking.size,
-      })
     }
   }
 
-  Choice { picks, rooms: lowest_free_rooms(items, picks, gap), total, rejected }
+  (picks, total)
+}
+
+// Explains each item that isn't in the packing.
+fn crowded_out(
+  items: [Item],
+  order: [Size],
+  gap: Int,
+  stops: [Stop],
+  rooms: Int,
+  best: Packing,
+) -> List<Rejection> {
+  proved require is_row_for(stops, items, order, gap), rooms >= 1, best.is_taken.size == stops.size
+  proved require packing.are_losses(stops, rooms, best.is_taken, best.losses)
+
+  spec picks = set_of(order, best.is_taken, order.size)
+  spec total = plans.value(stops, best.is_taken)
+
+  claim are_explained(items, gap, rooms, picks, total, result)
+
+  proof set_of_is_marked(items, order, best.is_taken, order.size)
+  blockers = crowds.blockers(stops, best.is_taken, rooms)
+  var rejected = List<Rejection>()
+  for at, index in order {
+    invariant rejected.map(each => each.item) == order[..at].filter(other => not picks.has(other))
+    invariant every each in rejected {
+      are_blockers_in(items, gap, picks, each.item, each.blockers(), rooms)
+        and is_loss_in(items, gap, total, each.item, each.loss, rooms)
+    }
+
+    if best.is_taken[at] { continue }
+    blocking = blockers[at].map(other => order[other])
+    proof blocking_stops_are_blockers(
+      items,
+      order,
+      gap,
+      stops,
+      rooms,
+      best.is_taken,
+      picks,
+      at,
+      blockers[at],
+      blocking,
+    )
+    proof stop_loss_is_loss(items, order, gap, stops, rooms, total, at, best.losses[at])
+    rejected.push(Rejection {
+      item: index,
+      loss: best.losses[at],
+      blockers_from: 0,
+      blockers_to: blocking.size,
+      picks: Frozen.of(blocking),
+    })
+  }
+
+  rejected
 }
 
 // Gives each pick the lowest room in which it clashes with no earlier pick.
 fn lowest_free_rooms(items: [Item], picks: [Size], gap: Int) -> List<Size> {
+  proved require is_sound(items, gap), is_in_time_order(items, picks)
+  claim are_lowest_rooms(items, gap, picks, result)
+
   // `latest` has the position in `picks` of the latest pick in each room that's been used.
   var given = List<Size>(), latest = List<Size>()
   for at, pick in picks {
+    invariant given.size == at and every k in 0..at { has_lowest_room(items, gap, picks, given, k) }
+    invariant every room, last in latest { last < at and given[last] == room }
+    invariant every k, room in given {
+      room < latest.size and items[picks[k]].end <= items[picks[latest[room]]].end
+    }
+
     free = latest.find_where(last => precedes(items[picks[last]], items[pick], gap))
     given.push(free else latest.size)
     if free is some(room) { latest[room] = at } else { latest.push(at) }

@@ -2,10 +2,37 @@
 
 part of proved
 
-proof fn same_sets(items: [Item], insisting: [Item], gap: Int, index: Int, set: [Int]) {
+proof fn fits_alike(items: [Item], changed: [Item], gap: Int, set: [Int], rooms: Int) {
+  require fitting.have_same_spans(items, changed)
+  claim fits(changed, gap, rooms, set) == fits(items, gap, rooms, set)
+
+  crowds_remain(items, changed, gap, rooms, set, set)
+  crowds_remain(changed, items, gap, rooms, set, set)
+}
+
+proof fn same_sets_after_rise(
+  items: [Item],
+  raised: [Item],
+  gap: Int,
+  index: Int,
+  rise: Int,
+  rooms: Int,
+) {
+  require raises(raised, items, index, rise)
+  claim every other: Selection {
+    is_allowed_in(raised, gap, other.set, rooms) == is_allowed_in(items, gap, other.set, rooms)
+  } by {
+    fits_alike(items, raised, gap, other.set, rooms)
+  }
+}
+
+proof fn same_sets(items: [Item], insisting: [Item], gap: Int, index: Int, set: [Int], rooms: Int) {
   require also_requires(insisting, items, index)
-  claim is_allowed(insisting, gap, set) == (is_allowed(items, gap, set) and set.has(index))
+  claim is_allowed_in(insisting, gap, set, rooms)
+    == (is_allowed_in(items, gap, set, rooms) and set.has(index))
   claim worth(insisting, set) == worth(items, set)
+
+  fits_alike(items, insisting, gap, set, rooms)
 }
 
 proof fn best_again(
@@ -16,32 +43,45 @@ proof fn best_again(
   index: Int,
   loss: Total?,
   again: Selection,
+  rooms: Int,
 ) {
-  require also_requires(insisting, items, index), is_loss(items, gap, best, index, loss)
-  require is_allowed(insisting, gap, again.set),
-    is_unbeaten(insisting, gap, worth(insisting, again.set))
+  require also_requires(insisting, items, index), is_loss_in(items, gap, best, index, loss, rooms)
+  require is_allowed_in(insisting, gap, again.set, rooms),
+    is_unbeaten_in(insisting, gap, worth(insisting, again.set), rooms)
   claim loss is some(lost) and worth(insisting, again.set) == best - lost
 
   // The second answer was allowed the first time, so it's worth at most `best - loss`.
-  same_sets(items, insisting, gap, index, again.set)
+  same_sets(items, insisting, gap, index, again.set, rooms)
 
   // The set that's worth exactly that is still allowed, so the second answer is worth no less.
   prove every other: Selection {
-    if is_allowed(items, gap, other.set) and other.set.has(index) {
+    if is_allowed_in(items, gap, other.set, rooms) and other.set.has(index) {
       worth(items, other.set) <= worth(insisting, again.set)
     }
   }
 }
 
-proof fn solvable_again(items: [Item], insisting: [Item], gap: Int, index: Int, total: Int) {
+proof fn solvable_again(
+  items: [Item],
+  insisting: [Item],
+  gap: Int,
+  index: Int,
+  total: Int,
+  rooms: Int,
+) {
   require also_requires(insisting, items, index),
     is_sound(items, gap),
-    has_set_with(items, gap, index, total)
-  claim is_solvable(insisting, gap)
+    rooms >= 1,
+    has_set_with_in(items, gap, index, total, rooms)
+  claim is_solvable_in(insisting, gap, rooms)
 
-  // Some clash-free set has all the required items, so no two of them clash.
+  // Some set that fits has all the required items, so they fit too.
   prove every other: Selection {
-    if is_allowed(items, gap, other.set) and other.set.has(index) { is_solvable(insisting, gap) }
+    if is_allowed_in(items, gap, other.set, rooms) and other.set.has(index) {
+      is_solvable_in(insisting, gap, rooms)
+    }
+  } by {
+    crowds_remain(insisting, items, gap, rooms, required_indexes(insisting), other.set)
   }
 }
 
@@ -54,15 +94,16 @@ proof fn best_after_rise(
   loss: Total?,
   before: Selection,
   after: Selection,
+  rooms: Int,
 ) {
   best = worth(items, before.set)
   best_now = worth(raised, after.set)
 
-  require raises(raised, items, index, rise), is_loss(items, gap, best, index, loss)
-  require is_allowed(items, gap, before.set),
-    is_unbeaten(items, gap, best),
+  require raises(raised, items, index, rise), is_loss_in(items, gap, best, index, loss, rooms)
+  require is_allowed_in(items, gap, before.set, rooms),
+    is_unbeaten_in(items, gap, best, rooms),
     not before.set.has(index)
-  require is_allowed(raised, gap, after.set), is_unbeaten(raised, gap, best_now)
+  require is_allowed_in(raised, gap, after.set, rooms), is_unbeaten_in(raised, gap, best_now, rooms)
 
   claim if loss is some(lost) and rise >= lost {
     best_now == best + (rise - lost) and (after.set.has(index) or rise == lost)
@@ -71,8 +112,9 @@ proof fn best_after_rise(
   }
 
   // The same sets are allowed as before, and just those with the item are worth `rise` more.
+  same_sets_after_rise(items, raised, gap, index, rise, rooms)
   prove every other: Selection {
-    if is_allowed(items, gap, other.set) and other.set.has(index) {
+    if is_allowed_in(items, gap, other.set, rooms) and other.set.has(index) {
       worth(items, other.set) + rise <= best_now
     }
   }
@@ -87,31 +129,45 @@ proof fn loss_after_rise(
   best: Int,
   before: Total?,
   after: Total?,
+  rooms: Int,
 ) {
   require raises(raised, items, index, rise)
-  require is_loss(items, gap, best, index, before), is_loss(raised, gap, best, index, after)
+  require is_loss_in(items, gap, best, index, before, rooms),
+    is_loss_in(raised, gap, best, index, after, rooms)
   claim is_less_by(after, before, rise)
+
+  same_sets_after_rise(items, raised, gap, index, rise, rooms)
 }
 
 // If the item weren't a cost, adding it would make a set that's worth more, or that wins the tie.
-proof fn left_out_is_a_cost(items: [Item], gap: Int, best: Selection, index: Int) {
-  require is_allowed(items, gap, best.set), is_unbeaten(items, gap, worth(items, best.set))
-  require wins_ties(items, gap, best.set), 0 <= index < items.size, not best.set.has(index)
-  require every pick in best.set { not clash(items[index], items[pick], gap) }
+proof fn left_out_is_a_cost(items: [Item], gap: Int, best: Selection, index: Int, rooms: Int) {
+  require is_allowed_in(items, gap, best.set, rooms),
+    is_unbeaten_in(items, gap, worth(items, best.set), rooms)
+  require rooms >= 1,
+    wins_ties_in(items, gap, best.set, rooms),
+    0 <= index < items.size,
+    not best.set.has(index)
+  require every pick in best.set {
+    not share_crowd(items, gap, rooms, joined(best.set, index), index, pick)
+  }
+
   claim items[index].value < 0
 
-  larger = Selection { set: best.set + [index] }
-  prove is_allowed(items, gap, larger.set)
+  larger = Selection { set: joined(best.set, index) }
+  fitting.new_crowds_have_the_new_item(items, gap, rooms, best.set, larger.set, index)
+  prove is_allowed_in(items, gap, larger.set, rooms)
   prove worth(items, larger.set) == worth(items, best.set) + items[index].value
 }
 
 // If an optional pick were a cost, dropping it would make a set that's worth more.
-proof fn optional_pick_is_no_cost(items: [Item], gap: Int, best: Selection, at: Int) {
-  require is_allowed(items, gap, best.set), is_unbeaten(items, gap, worth(items, best.set))
+proof fn optional_pick_is_no_cost(items: [Item], gap: Int, best: Selection, at: Int, rooms: Int) {
+  require is_allowed_in(items, gap, best.set, rooms),
+    is_unbeaten_in(items, gap, worth(items, best.set), rooms)
   require 0 <= at < best.set.size
   claim items[best.set[at]].value >= 0 or items[best.set[at]].is_required
 
   smaller = Selection { set: best.set.without(at) }
-  prove items[best.set[at]].is_required or is_allowed(items, gap, smaller.set)
+  crowds_remain(items, items, gap, rooms, smaller.set, best.set)
+  prove items[best.set[at]].is_required or is_allowed_in(items, gap, smaller.set, rooms)
   prove worth(items, smaller.set) == worth(items, best.set) - items[best.set[at]].value
 }

@@ -169,7 +169,7 @@ proof fn route_gives_set(
 }
 
 proof fn range_is_blockers(items: [Item], gap: Int, picks: [Size], index: Int, from: Int, to: Int) {
-  require 0 <= index < items.size, 0 <= from <= to <= picks.size
+  require 0 <= index < items.size, 0 <= from <= to <= picks.size, not picks.has(index)
   require every at, pick in picks {
     pick < items.size and (from <= at < to) == clash(items[index], items[pick], gap)
   }
