@@ -1,5 +1,7 @@
 // What a crowd is, in the words of the package's claims. A set fits if it has no crowd in it.
 
+part lemmas/fitting
+
 import ./timeline { Item, clash }
 
 pub spec data Crowd { members: List<Int> }
@@ -62,60 +64,12 @@ pub spec fn required_indexes(items: [Item]) -> [Int] {
   range_list(0, items.size).filter(index => items.get(index) is some(item) and item.is_required)
 }
 
-pub spec fn have_same_spans(items: [Item], changed: [Item]) -> Bool {
-  changed.size == items.size and every index, item in items {
-    changed[index].start == item.start and changed[index].end == item.end
-  }
-}
-
-// A crowd is still one in a larger pool, and whatever its items are worth.
-pub proof fn crowds_remain(
-  items: [Item],
-  changed: [Item],
-  gap: Int,
-  rooms: Int,
-  pool: [Int],
-  larger: [Int],
-) {
-  require have_same_spans(items, changed), every index in pool { larger.has(index) }
-  claim every a in 0..items.size {
-    every b in 0..items.size {
-      if share_crowd(items, gap, rooms, pool, a, b) {
-        share_crowd(changed, gap, rooms, larger, a, b)
-      }
-    }
-  }
-
-  prove every crowd: Crowd {
-    if is_crowd(items, gap, rooms, pool, crowd.members) {
-      is_crowd(changed, gap, rooms, larger, crowd.members)
-    }
-  }
-}
-
-pub proof fn new_crowds_have_the_new_item(
-  items: [Item],
-  gap: Int,
-  rooms: Int,
-  set: [Int],
-  larger: [Int],
-  index: Int,
-) {
-  require rooms >= 1,
-    fits(items, gap, rooms, set),
-    every each in larger { each == index or set.has(each) }
-  require every other in set { not share_crowd(items, gap, rooms, larger, index, other) }
-  claim fits(items, gap, rooms, larger)
-
-  prove every crowd: Crowd { not is_crowd(items, gap, rooms, larger, crowd.members) } by {
-    if is_crowd(items, gap, rooms, larger, crowd.members) {
-      if crowd.members.has(index) {
-        other = crowd.members[if crowd.members[0] == index { 1 } else { 0 }]
-        prove share_crowd(items, gap, rooms, larger, index, other)
-      } else {
-        prove is_crowd(items, gap, rooms, set, crowd.members)
-        prove share_crowd(items, gap, rooms, set, crowd.members[0], crowd.members[1])
-      }
+// Whether each item in `set` is `given` one of the rooms, by its index, with no clash inside any
+// room.
+pub spec fn can_use_rooms(items: [Item], gap: Int, rooms: Int, set: [Int], given: [Size]) -> Bool {
+  given.size == items.size and every a in 0..items.size {
+    (given[a] < rooms or not set.has(a)) and every b in 0..items.size {
+      if clash_within(items, gap, set, a, b) { given[a] != given[b] }
     }
   }
 }

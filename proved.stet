@@ -11,6 +11,27 @@ import ./clashes { required_clash }
 import ./fitting { crowds_remain, fits, required_indexes, share_crowd }
 import ./timeline { clash, is_sound }
 
+// However someone else gives rooms to items, if they leave out no required one and double-book no
+// room, then `choose` succeeds and does at least as well. This doesn't depend on what a crowd is.
+pub proof fn no_schedule_is_better(
+  items: [Item],
+  gap: Int,
+  rooms: Int,
+  set: [Size],
+  given: [Size],
+) {
+  claim if is_sound(items, gap) and rooms >= 1 and is_schedule(items, gap, rooms, set, given) {
+    choose(items, gap, rooms) returns choice and worth(items, set) <= choice.total
+  }
+
+  if is_sound(items, gap) and rooms >= 1 and is_schedule(items, gap, rooms, set, given) {
+    other = Selection { set }
+    fitting.a_set_with_rooms_fits(items, gap, rooms, set, given)
+    prove is_allowed_in(items, gap, other.set, rooms)
+    crowds_remain(items, items, gap, rooms, required_indexes(items), set)
+  }
+}
+
 // A rejected item's loss is what solving again with it required would show. It has no loss exactly
 // when that would fail.
 pub proof fn solving_again_shows_the_loss(
@@ -145,6 +166,15 @@ pub proof fn no_group_can_be_split(items: [Item], gap: Int, at: Size, half: [Siz
 }
 
 // The claims above are written in terms of these definitions.
+
+// Whether `set` names different items, has each required one, and can use the rooms that are
+// `given`.
+spec fn is_schedule(items: [Item], gap: Int, rooms: Int, set: [Size], given: [Size]) -> Bool {
+  (every index in set { index < items.size })
+    and set.all_distinct(index => index)
+    and (every index, item in items { set.has(index) or not item.is_required })
+    and fitting.can_use_rooms(items, gap, rooms, set, given)
+}
 
 spec fn also_requires(changed: [Item], items: [Item], index: Int) -> Bool {
   0 <= index < items.size
