@@ -81,7 +81,7 @@ fn offer(venue: Venue, at: Size, edit plan: Plan, edit rents: [Gain], edit searc
   prove every visit in search.visits { -(1 << 63) <= visit.cost <= (cost else 0) <= 0 }
   proof lower_cap(search, venue, plan, rents, at, cost else 1, cost else 0)
   if cost is not none {
-    proof searches.cost_is_given_up(search, venue.stops, rents, at, search.visits.size - 1)
+    proof searches.cost_is_given_up(search, venue, rents, at, search.visits.size - 1)
     search.make_moves(venue, edit plan)
     proof earlier_stops_stay(search, venue, old plan, plan, at)
   }

@@ -45,6 +45,7 @@ pub fn Venue.new(stops: [Stop], rooms: Int) -> Venue {
 
 pub fn Move.from(self, stops: [Stop]) -> Size {
   require @at < stops.size
+  claim result == @tail(stops)
 
   match @kind {
     :add | :free => @at
@@ -55,6 +56,7 @@ pub fn Move.from(self, stops: [Stop]) -> Size {
 
 pub fn Move.to(self, stops: [Stop]) -> Size {
   require @at < stops.size
+  claim result == @head(stops)
 
   match @kind {
     :add => stops[@at].next
@@ -67,7 +69,8 @@ pub fn Move.to(self, stops: [Stop]) -> Size {
 // `rents` has what a room costs from the beginning up to each position. They cancel out over moves
 // that end where they began, and are chosen so that no open move costs less than 0.
 pub fn Move.cost(self, stops: [Stop], rents: [Gain]) -> Total {
-  proved require @at < stops.size, leads_forward(stops), rents.size == stops.size + 1
+  require @at < stops.size
+  proved require leads_forward(stops), rents.size == stops.size + 1
   claim result == cost_at(stops, rents, self)
 
   rent: Total = rents[@to(stops)] - rents[@from(stops)]
@@ -81,6 +84,7 @@ pub fn Move.cost(self, stops: [Stop], rents: [Gain]) -> Total {
 // Whether a move can be made, if the stops before position `first` have to stay as they are.
 pub fn Plan.allows(self, venue: Venue, first: Size, move: Move) -> Bool {
   require move.at < venue.stops.size, move.at < @is_taken.size, move.at < @loads.size
+  claim result == is_open(venue, self, first, move)
 
   at = move.at
   match move.kind {
@@ -92,8 +96,8 @@ pub fn Plan.allows(self, venue: Venue, first: Size, move: Move) -> Bool {
 }
 
 pub fn Plan.make(edit self, move: Move) {
-  proved require move.at < @is_taken.size, move.at < @loads.size
-  proved require Int.min_value() < @loads[move.at] < Int.max_value()
+  require move.at < @is_taken.size, move.at < @loads.size
+  require Int.min_value() < @loads[move.at] < Int.max_value()
   claim is_after(self, old self, move)
 
   match move.kind {
@@ -104,7 +108,20 @@ pub fn Plan.make(edit self, move: Move) {
   }
 }
 
-// The claims about plans are written in terms of these definitions.
+// The claims about plans are written in terms of these definitions. They call none of the code
+// above, since a program that says `must not panic` can't rely on a `proved require` that does.
+
+pub spec fn Move.tail(self, stops: [Stop]) -> Int {
+  require @at < stops.size
+
+  if @kind is :drop { stops[@at].next } else if @kind is :fill { @at + 1 } else { @at }
+}
+
+pub spec fn Move.head(self, stops: [Stop]) -> Int {
+  require @at < stops.size
+
+  if @kind is :add { stops[@at].next } else if @kind is :free { @at + 1 } else { @at }
+}
 
 pub spec fn is_venue(venue: Venue) -> Bool {
   leads_forward(venue.stops) and lists_moves(venue.stops, venue.moves, venue.stops.size)
@@ -116,10 +133,10 @@ spec fn lists_moves(stops: [Stop], moves: [List<Move>], count: Int) -> Bool {
 
   moves.size == stops.size + 1
     and (every from, list in moves {
-      every move in list { move.at < count and move.from(stops) == from }
+      every move in list { move.at < count and move.tail(stops) == from }
     })
     and every move: Move {
-      if move.at < count { moves[move.from(stops)].has(move) }
+      if move.at < count { moves[move.tail(stops)].has(move) }
     }
 }
 
@@ -160,7 +177,14 @@ pub spec fn is_open(venue: Venue, plan: Plan, first: Size, move: Move) -> Bool {
   move.at < venue.stops.size
     and move.at < plan.is_taken.size
     and move.at < plan.loads.size
-    and plan.allows(venue, first, move)
+    and match move.kind {
+      :add => move.at >= first and not plan.is_taken[move.at]
+      :drop => move.at >= first
+        and plan.is_taken[move.at]
+        and venue.stops[move.at].freedom is not :required
+      :free => true
+      :fill => plan.loads[move.at] < venue.rooms
+    }
 }
 
 pub spec fn given_up(stops: [Stop], move: Move) -> Int {
@@ -174,7 +198,9 @@ pub spec fn given_up(stops: [Stop], move: Move) -> Int {
 
 pub spec fn cost_at(stops: [Stop], rents: [Int], move: Move) -> Int {
   if move.at >= stops.size { return 0 }
-  given_up(stops, move) + (rents.get(move.to(stops)) else 0) - (rents.get(move.from(stops)) else 0)
+  given_up(stops, move)
+    + (rents.get(move.head(stops)) else 0)
+    - (rents.get(move.tail(stops)) else 0)
 }
 
 // Whether no open move costs less than 0.

@@ -60,34 +60,34 @@ pub fn Search.run(
 
   var queue = Heap<Visit>()
   @record(visit)
-  while visit.to != wanted {
+
+  // Each pass visits a new position, so this many are enough. `stet add` can see that a `for` ends.
+  for pass in 0..venue.stops.size {
     invariant @is_tree(venue, plan, wanted, first)
     invariant @has_true_costs(venue.stops, rents)
-    invariant @visits.size > 0 and @visits[@visits.size - 1] == visit
+    invariant @visits.size == pass + 1 and @visits[pass] == visit
     invariant every earlier in @visits { earlier.cost <= visit.cost <= limit }
     invariant visit.to == wanted or not @knows(wanted)
-    invariant is_heap(queue.items(), is_sooner)
+    invariant is_heap(queue.items(), sorts_before)
     invariant every next in queue.items() {
       @can_queue(venue, plan, rents, first, next) and visit.cost <= next.cost <= limit
     }
 
     invariant every move: Move {
       if is_open(venue, plan, first, move)
-          and @knows(move.from(venue.stops))
-          and move.from(venue.stops) != visit.to {
+          and @knows(move.tail(venue.stops))
+          and move.tail(venue.stops) != visit.to {
         @has_tried(venue.stops, rents, limit, queue.items(), move)
       }
     }
 
-    decreases @slots.size - @visits.size
-
-    proof visits_are_few(self)
+    if visit.to == wanted { return visit.cost }
     @queue_moves(venue, plan, rents, first, limit, visit, edit queue)
     visit = try @next_visit(edit queue)
     @record(visit)
-    proof visits_are_few(self)
   }
 
+  proof all_are_visited(self, wanted)
   visit.cost
 }
 
@@ -103,9 +103,9 @@ fn Search.queue_moves(
   edit queue: Heap<Visit>,
 ) {
   proved require is_venue(venue), is_whole(venue, plan), is_priced(venue, plan, rents, first)
-  proved require @slots.size == venue.stops.size + 1, is_heap(queue.items(), is_sooner)
+  proved require @slots.size == venue.stops.size + 1, is_heap(queue.items(), sorts_before)
   proved require @knows(from.to), @cost_to(from.to) == from.cost
-  claim is_heap(queue.items(), is_sooner)
+  claim is_heap(queue.items(), sorts_before)
   claim every next in (old queue).items() { queue.items().has(next) }
   claim every next in queue.items() {
     (old queue).items().has(next)
@@ -114,14 +114,14 @@ fn Search.queue_moves(
 
   claim every move: Move {
     if is_open(venue, plan, first, move)
-        and move.from(venue.stops) == from.to
-        and not @knows(move.to(venue.stops)) {
+        and move.tail(venue.stops) == from.to
+        and not @knows(move.head(venue.stops)) {
       @has_tried(venue.stops, rents, limit, queue.items(), move)
     }
   }
 
   for at, move in venue.moves[from.to] {
-    invariant is_heap(queue.items(), is_sooner)
+    invariant is_heap(queue.items(), sorts_before)
     invariant every next in (old queue).items() { queue.items().has(next) }
     invariant every next in queue.items() {
       (old queue).items().has(next)
@@ -129,7 +129,7 @@ fn Search.queue_moves(
     }
 
     invariant every done in venue.moves[from.to][..at] {
-      if is_open(venue, plan, first, done) and not @knows(done.to(venue.stops)) {
+      if is_open(venue, plan, first, done) and not @knows(done.head(venue.stops)) {
         @has_tried(venue.stops, rents, limit, queue.items(), done)
       }
     }
@@ -143,9 +143,9 @@ fn Search.queue_moves(
 
 // Takes from the queue until it finds a position that hasn't been visited.
 fn Search.next_visit(self, edit queue: Heap<Visit>) -> Visit? {
-  proved require is_heap(queue.items(), is_sooner),
+  proved require is_heap(queue.items(), sorts_before),
     every next in queue.items() { next.to < @slots.size }
-  claim is_heap(queue.items(), is_sooner)
+  claim is_heap(queue.items(), sorts_before)
   claim every next in queue.items() { (old queue).items().has(next) }
   claim every next in (old queue).items() {
     @knows(next.to) or result == next or queue.items().has(next)
@@ -160,7 +160,7 @@ fn Search.next_visit(self, edit queue: Heap<Visit>) -> Visit? {
   }
 
   while queue.pop(is_sooner) is some(visit) {
-    invariant is_heap(queue.items(), is_sooner)
+    invariant is_heap(queue.items(), sorts_before)
     invariant every next in queue.items() { (old queue).items().has(next) }
     invariant every next in (old queue).items() { @knows(next.to) or queue.items().has(next) }
     decreases queue.size
@@ -194,23 +194,23 @@ pub fn Search.make_moves(self, venue: Venue, edit plan: Plan) {
   proved require @is_tree(venue, plan, wanted, 0)
   claim is_whole(venue, plan) and plan.is_taken[wanted]
   claim value(venue.stops, plan.is_taken)
-    == value(venue.stops, old plan.is_taken) - @given_up_to(venue.stops, @visits.size - 1)
+    == value(venue.stops, old plan.is_taken) - @given_up_to(venue, @visits.size - 1)
   claim @explains(venue, old plan, plan)
 
+  // The way leads back from the last visit to the first, and skips those that led elsewhere.
   var slot = @visits.size - 1
-  loop {
-    invariant 0 <= slot < @visits.size and @is_partway(venue, plan, wanted, slot)
-    invariant value(venue.stops, plan.is_taken) - @given_up_to(venue.stops, slot)
-      == value(venue.stops, old plan.is_taken) - @given_up_to(venue.stops, @visits.size - 1)
+  for at, visit in reverse @visits {
+    invariant 0 <= slot < at and @is_partway(venue, plan, wanted, slot)
+    invariant value(venue.stops, plan.is_taken) - @given_up_to(venue, slot)
+      == value(venue.stops, old plan.is_taken) - @given_up_to(venue, @visits.size - 1)
     invariant @explains(venue, old plan, plan)
-    decreases slot
 
+    if at != slot { continue }
     spec before = plan
-    move = @visits[slot].move
-    plan.make(move)
+    plan.make(visit.move)
     proof one_move_back(self, venue, before, plan, wanted, slot)
     if slot == 0 { return }
-    slot = @slots[move.from(venue.stops)]
+    slot = @slots[visit.move.from(venue.stops)]
   }
 }
 
@@ -224,6 +224,10 @@ fn Search.has_visited(self, position: Size) -> Bool {
 fn is_sooner(a: Visit, b: Visit) -> Bool { a.cost < b.cost or (a.cost == b.cost and a.to < b.to) }
 
 // The claims above are written in terms of these definitions.
+
+spec fn sorts_before(a: Visit, b: Visit) -> Bool {
+  if a.cost == b.cost { a.to < b.to } else { a.cost < b.cost }
+}
 
 pub spec fn Search.knows(self, position: Int) -> Bool {
   0 <= position < @slots.size
@@ -243,11 +247,11 @@ pub spec fn Search.is_indexed(self) -> Bool {
 pub spec fn Search.is_linked(self, stops: [Stop], wanted: Size) -> Bool {
   @slots.size == stops.size + 1 and @is_indexed() and every slot, visit in @visits {
     visit.move.at < stops.size
-      and visit.to == visit.move.to(stops)
+      and visit.to == visit.move.head(stops)
       and if slot == 0 {
         visit.move == Move { kind: :add, at: wanted }
       } else {
-        @knows(visit.move.from(stops)) and @slots[visit.move.from(stops)] < slot
+        @knows(visit.move.tail(stops)) and @slots[visit.move.tail(stops)] < slot
       }
   }
 }
@@ -272,7 +276,7 @@ pub spec fn Search.has_true_costs(self, stops: [Stop], rents: [Int]) -> Bool {
 
 // What it costs to reach a move's start, and then to make it.
 pub spec fn Search.cost_by(self, stops: [Stop], rents: [Int], move: Move) -> Int {
-  if move.at < stops.size { @cost_to(move.from(stops)) + cost_at(stops, rents, move) } else { 0 }
+  if move.at < stops.size { @cost_to(move.tail(stops)) + cost_at(stops, rents, move) } else { 0 }
 }
 
 spec fn Search.can_queue(
@@ -284,8 +288,8 @@ spec fn Search.can_queue(
   next: Visit,
 ) -> Bool {
   is_open(venue, plan, first, next.move)
-    and next.to == next.move.to(venue.stops)
-    and @knows(next.move.from(venue.stops))
+    and next.to == next.move.head(venue.stops)
+    and @knows(next.move.tail(venue.stops))
     and next.cost == @cost_by(venue.stops, rents, next.move)
 }
 
@@ -300,8 +304,8 @@ spec fn Search.has_tried(
 ) -> Bool {
   cost = @cost_by(stops, rents, move)
   move.at < stops.size
-    and if @knows(move.to(stops)) {
-      @cost_to(move.to(stops)) <= cost
+    and if @knows(move.head(stops)) {
+      @cost_to(move.head(stops)) <= cost
     } else {
       cost > limit or any next in queued { next.move == move }
     }
@@ -330,24 +334,20 @@ pub spec fn Search.misses_nothing(
     and (@visits.size > 0 or cost_at(stops, rents, Move { kind: :add, at: wanted }) >= cap)
     and every move: Move {
       if is_open(venue, plan, first, move) {
-        @saving(cap, move.from(stops)) - cost_at(stops, rents, move) <= @saving(cap, move.to(stops))
+        @saving(cap, move.tail(stops)) - cost_at(stops, rents, move)
+          <= @saving(cap, move.head(stops))
       }
     }
 }
 
 // The value that's given up by all the moves that lead to a visit.
-pub spec fn Search.given_up_to(self, stops: [Stop], slot: Int) -> Int {
+pub spec fn Search.given_up_to(self, venue: Venue, slot: Int) -> Int {
   decreases max(slot, 0)
 
   visit = @visits.get(slot) else return 0
-  given_up(stops, visit.move)
-    + if visit.move.at < stops.size
-        and @slots.get(visit.move.from(stops)) is some(earlier)
-        and earlier < slot {
-          @given_up_to(stops, earlier)
-        } else {
-          0
-        }
+  if visit.move.at >= venue.stops.size { return 0 }
+  earlier = @slots.get(visit.move.tail(venue.stops)) else return 0
+  given_up(venue.stops, visit.move) + if earlier < slot { @given_up_to(venue, earlier) } else { 0 }
 }
 
 // Whether the plan has only changed by moves that the search found.

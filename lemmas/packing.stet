@@ -143,7 +143,7 @@ proof fn search_gives_loss(
   }
 
   if loss is not none {
-    searches.cost_is_given_up(search, stops, rents, at, search.visits.size - 1)
+    searches.cost_is_given_up(search, venue, rents, at, search.visits.size - 1)
     searches.moves_would_work(search, venue, plan, at, search.visits.size - 1)
   }
 }

@@ -64,9 +64,9 @@ pub proof fn move_shifts_shortage(venue: Venue, before: Plan, after: Plan, to: I
   stops = venue.stops
 
   require leads_forward(stops), is_open(venue, before, 0, move), is_after(after, before, move)
-  require is_short(venue, before, move.to(stops), to)
+  require is_short(venue, before, move.head(stops), to)
 
-  claim is_short(venue, after, move.from(stops), to)
+  claim is_short(venue, after, move.tail(stops), to)
   claim value(stops, after.is_taken) == value(stops, before.is_taken) - given_up(stops, move)
 
   if move.kind is :add | :drop {
@@ -75,8 +75,8 @@ pub proof fn move_shifts_shortage(venue: Venue, before: Plan, after: Plan, to: I
     prove every at in 0..stops.size {
       load(stops, after.is_taken, at)
         == load(stops, before.is_taken, at)
-          + Int(move.from(stops) <= at)
-          - Int(move.to(stops) <= at)
+          + Int(move.tail(stops) <= at)
+          - Int(move.head(stops) <= at)
     } by {
       load_with(stops, before.is_taken, move.at, is_in, at)
     }

@@ -2,9 +2,9 @@
 
 part of searches
 
-proof fn visits_are_few(search: Search) {
-  require search.is_indexed()
-  claim search.visits.size <= search.slots.size
+proof fn all_are_visited(search: Search, position: Size) {
+  require search.is_indexed(), position < search.slots.size, search.visits.size == search.slots.size
+  claim search.knows(position)
 
   pigeonhole_in_range(search.visits, visit => visit.to, 0, search.slots.size)
 }
@@ -39,20 +39,16 @@ proof fn one_move_back(
   claim if slot == 0 {
     is_whole(venue, after) and after.is_taken[wanted]
   } else {
-    search.is_partway(venue, after, wanted, search.slots[move.from(stops)])
+    search.is_partway(venue, after, wanted, search.slots[move.tail(stops)])
   }
 
   plans.move_shifts_shortage(venue, before, after, wanted, move)
 }
 
 // The rents cancel out, apart from those at the two ends.
-pub proof fn cost_is_given_up(
-  search: Search,
-  stops: [Stop],
-  rents: [Int],
-  wanted: Size,
-  slot: Int,
-) {
+pub proof fn cost_is_given_up(search: Search, venue: Venue, rents: [Int], wanted: Size, slot: Int) {
+  stops = venue.stops
+
   require leads_forward(stops), rents.size == stops.size + 1, wanted < stops.size
   require search.is_linked(stops, wanted),
     search.has_true_costs(stops, rents),
@@ -62,10 +58,10 @@ pub proof fn cost_is_given_up(
 
   decreases slot
 
-  claim visit.cost == search.given_up_to(stops, slot) + rents[visit.to] - rents[wanted]
+  claim visit.cost == search.given_up_to(venue, slot) + rents[visit.to] - rents[wanted]
 
   if slot > 0 {
-    cost_is_given_up(search, stops, rents, wanted, search.slots[visit.move.from(stops)])
+    cost_is_given_up(search, venue, rents, wanted, search.slots[visit.move.tail(stops)])
   }
 }
 
@@ -81,14 +77,14 @@ pub proof fn moves_would_work(search: Search, venue: Venue, plan: Plan, wanted: 
     stops,
     venue.rooms,
     wanted,
-    value(stops, plan.is_taken) - search.given_up_to(stops, slot),
+    value(stops, plan.is_taken) - search.given_up_to(venue, slot),
   )
 
   move = search.visits[slot].move
   after = plans.after(plan, move)
   one_move_back(search, venue, plan, after, wanted, slot)
   if slot > 0 {
-    moves_would_work(search, venue, after, wanted, search.slots[move.from(stops)])
+    moves_would_work(search, venue, after, wanted, search.slots[move.tail(stops)])
   } else {
     prove plans.is_feasible(stops, venue.rooms, Rival { is_taken: after.is_taken }.is_taken)
   }

@@ -78,3 +78,21 @@ New York Times would win with 5 more against New York
 Times Square would win with 7 more
 New York Times can't win against New York and Times Square
 END
+
+# A program that must not panic can call the package, and can name its definitions in a claim.
+cat > src/main.stet <<'END'
+must not panic
+must terminate
+
+import local/bestspans { Item, choose, is_allowed }
+
+fn picks(items: [Item]) -> List<Size>? {
+  claim if result is some(set) { is_allowed(items, 0, set) }
+
+  choice = choose(items) catch _ { return none }
+  choice.picks
+}
+
+fn main() { _ = picks([]) }
+END
+stet prove > said.txt 2>&1 || fail "a caller can't rely on the package's claims" said.txt
