@@ -1,6 +1,6 @@
 # bestspans
 
-A Stet package that chooses the most valuable set of spans that don't clash, such as phrases marked in a text or bookings for a hall. You can require some items, and ask for a gap between picks. For every item that loses, it lists the picks in its way, and says how much more it would need to be worth.
+A Stet package that chooses the most valuable set of spans that don't clash, such as phrases marked in a text or bookings for a hall. You can require some items, ask for a gap between picks, and fill several rooms at once. For every item that loses, it lists the picks in its way, and says how much more it would need to be worth.
 
 ## Using it
 
@@ -41,54 +41,103 @@ That prints:
 
 [demo/main.stet](demo/main.stet) books a hall, with a turnaround time and a required booking.
 
+## Several rooms
+
+Say how many rooms there are, and each pick is given one:
+
+```stet
+import local/bestspans { Item, choose }
+
+fn main() {
+  names = ["Fair", "Yoga", "Choir", "Chess"]
+  items = [
+    Item { start: 9, end: 19, value: 30 },
+    Item { start: 9, end: 11, value: 90 },
+    Item { start: 13, end: 15, value: 50 },
+    Item { start: 14, end: 17, value: 70 },
+  ]
+
+  choice = choose(items, rooms: 2)
+  for at, pick in choice.picks { Console.print("{names[pick]} gets room {choice.rooms[at]}") }
+  for rejection in choice.rejected {
+    blockers = rejection.blockers().map(pick => names[pick]).join(" and ")
+    against = if blockers.is_empty() { "" } else { " against {blockers}" }
+    need = if rejection.loss is some(loss) { "would win with {loss + 1} more" } else { "can't win" }
+    Console.print("{names[rejection.item]} {need}{against}")
+  }
+}
+```
+
+That prints:
+
+    Yoga gets room 0
+    Choir gets room 0
+    Chess gets room 1
+    Fair would win with 21 more against Choir and Chess
+
+Yoga isn't blamed, since it only meets the fair while a room stands free.
+
 ## The call
 
-`choose(items, gap: 0)` takes a list of `Item { start, end, value, is_required: false }`. Starts, ends and values can be any Int. Results name an item by its index in your list.
+`choose(items, gap: 0, rooms: 1)` takes a list of `Item { start, end, value, is_required: false }`. Starts, ends and values can be any Int. Results name an item by its index in your list.
 
 A span doesn't include its end. Two items clash unless one ends at least `gap` before the other starts, so with no gap they may touch. A span may be empty, and still clashes with one that it's strictly inside. *Time order* is by start, then by end, and then by index.
 
+Rooms are alike, and are numbered from 0. A pick keeps one room for its whole span. A set *fits* if its items can be given rooms with no clash inside any room. A *crowd* is a set of items that all clash with one another, and that has one item more than there are rooms. With one room, that's any two that clash.
+
 | In the result | What it is |
 |-|-|
-| `choice.picks` | The best set, in time order. |
+| `choice.picks` | The most valuable set that fits and has every required item, in time order. |
+| `choice.rooms` | The room of each pick, so `picks[at]` is in `rooms[at]`. Each has the lowest room in which it clashes with no earlier pick. |
 | `choice.total` | What the picks are worth. Totals and losses are i128s, so they can't overflow. |
 | `choice.rejected` | A `Rejection` for each other item, in time order. |
 | `rejection.item` | The item's index. |
-| `rejection.blockers()` | The picks that clash with it, in time order. |
-| `rejection.loss` | How far the total would fall if it were required. With that much more value it would tie, and with any more it would win, if no other item changed. It's `none` if the item clashes with a required one. |
+| `rejection.blockers()` | The picks that are in some crowd made of it and picks, in time order. With one room, those are the picks that clash with it. |
+| `rejection.loss` | How far the total would fall if it were required, with every pick free to change room. With that much more value it would tie, and with any more it would win, if no other item changed. It's `none` if the item and the required ones don't fit together. |
 
 If two sets tie, the one with the earliest item that they don't share wins. So an item worth 0 is picked if it fits. An item worth less than 0 is only picked if it's required, and may be rejected with no blockers.
 
 | It fails with | When |
 |-|-|
 | `:negative_gap` | The gap is less than 0. |
+| `:no_rooms` | There's less than 1 room. |
 | `:ends_before_start(index)` | That item's end is less than its start. |
-| `:required_clash(groups)` | Required items clash. Those that clash, directly or through others, share a group, as in `[[1, 4], [5, 0]]`. |
+| `:required_clash(groups)` | The required items don't fit. It names each one that's in a crowd of required items. Those that share such a crowd, directly or through others, share a group, as in `[[1, 4], [5, 0]]`. |
 
 If there are several faults, the first in this table is reported. Of several backward spans, it's the first in your list.
 
-A call takes O(n log n) time and O(n) memory, however many items overlap. A million items take about a second.
+## Time and memory
+
+With one room, a call takes O(n log n) time and O(n) memory for n items, however many overlap. A million items take about a second.
+
+With several rooms, it takes O(n² log n) time, so twice the items take about four times as long. For 10 rooms with half the requests losing, 5,000 requests take about a second, 20,000 take 13 seconds and 40,000 take a minute. That includes every loss and every list of blockers.
+
+Memory is then O(n) plus those lists, which are all kept. It's about 15 MB for those 40,000 requests. The lists can grow to O(n²) if long items lose: 2,500 losers with 2,500 blockers each take about 120 MB.
+
+Neither bound grows with the number of rooms, and rooms beyond the number of items cost nothing.
 
 ## What's proved
 
-These are proved for every input, given that the standard library keeps its own claims. The claims are on `choose` in [bestspans.stet](bestspans.stet), and in [proved.stet](proved.stet).
+These are proved for every input and every number of rooms, given that the standard library keeps its own claims. The claims are on `choose` in [bestspans.stet](bestspans.stet), and in [proved.stet](proved.stet).
 
-- The picks never clash, include every required item, and are in time order.
-- The total is what the picks are worth, and no clash-free set with the required items is worth more.
+- The picks include every required item, and are in time order.
+- Every pick has one of the rooms, and no room is ever double-booked, counting the gap. Each pick has the lowest room in which it clashes with no earlier one.
+- The total is what the picks are worth, and no set that fits and has the required items is worth more.
 - If another such set is worth the same, the picks have the earliest item that the two don't share.
-- Every item that isn't picked is rejected once, in time order, and its blockers are exactly the picks that clash with it, in time order.
+- Every item that isn't picked is rejected once, in time order, and its blockers are exactly the picks that are in a crowd made of it and picks, in time order.
 - An item worth 0 or more is only rejected if a pick is in its way, and one worth less is only picked if it's required.
-- A rejected item's loss is what solving again with it required would show, and is `none` exactly when that would fail.
+- A rejected item's loss is what solving again with it required, in the same rooms, would show, and is `none` exactly when that would fail.
 - If a loser's value rises by less than its loss, it still loses, and its loss falls by that much. With just its loss it ties, and with any more it's picked. If its loss is `none`, no rise helps. This is about raising one item at a time, to a value that fits in an Int.
-- A call fails exactly when its input has one of the three faults above, and the fault that it names is real. If there are several, it names the first.
-- In a `:required_clash`, every two required items that clash share a group, and each item in a group is required and clashes with another there. Clashes link all of a group, so unrelated ones are kept apart. No item is named twice, and the groups and their items are in time order.
+- A call fails exactly when its input has one of the four faults above, and the fault that it names is real. If there are several, it names the first.
+- In a `:required_clash`, every two items in a crowd of required items share a group, and each item in a group is in such a crowd with another there. Those crowds link all of a group, so unrelated ones are kept apart. No item is named twice, and the groups and their items are in time order.
 - A call always ends, and never panics or overflows, though it could run out of memory. Nothing else that you can call in the package panics or hangs either.
 
-The proofs stop at what `choose` returns. They say nothing of time or memory, or of the demo. No rule depends on a check at run time: the few bounds and overflow checks that remain in the code are proved never to fail.
+The proofs stop at what `choose` returns. They say nothing of time or memory, or of the demo. No rule depends on a check at run time: the bounds and overflow checks that remain in the code are proved never to fail.
 
 ## What's only tested
 
 - The messages: their wording, and that the one for a clash leaves out no item.
-- Speed: [test/large.stet](test/large.stet) runs a million items in five shapes, and fails if one takes over 30 seconds. Memory was measured by hand, at about 110 MB for a million.
-- The example above, and that `stet add` has no guard or loop to warn of: [test/newcomer.sh](test/newcomer.sh) tries both in a new project.
+- Speed: [test/large.stet](test/large.stet) runs a million items for one room in five shapes, and 5,000 for several rooms in four, and fails if one takes over 30 seconds. The times above were measured by hand, and so was memory, at about 110 MB for a million items in one room.
+- The examples above, that `stet add` has no guard or loop to warn of, and that a program that `must not panic` can call `choose`: [test/newcomer.sh](test/newcomer.sh) tries those in a new project.
 
-The tests also compare `choose` with a model that tries every subset, and shares no code with it or its claims.
+The tests also compare `choose` with a model that tries every subset and every way to give out up to three rooms, and shares no code with it or its claims.

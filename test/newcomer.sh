@@ -1,5 +1,5 @@
 #!/bin/sh
-# Does what a newcomer would: adds the package to a new project, and runs README.md's example.
+# Does what a newcomer would: adds the package to a new project, and runs README.md's examples.
 set -eu
 
 package=$PWD
@@ -37,13 +37,21 @@ if adding_warns "$package" local/bestspans; then
   fail "README.md says that a call ends and never panics, but adding the package warns:" said.txt
 fi
 
-awk '/^```$/ { inside = 0 } inside; /^```stet$/ { inside = 1 }' "$package/README.md" > src/main.stet
-awk '/^That prints:/ { inside = 1; next } inside && /^[^ ]/ { exit } inside && sub(/^    /, "")' \
-  "$package/README.md" > promised.txt
-[ -s promised.txt ] || fail "README.md doesn't say what its example prints" promised.txt
+# Makes README.md's example number $1 the program, and checks that it prints what's shown there.
+check_example() {
+  awk -v wanted="$1" '/^```stet$/ { seen++ } seen == wanted' "$package/README.md" > section.txt
+  awk '/^```$/ { inside = 0 } inside; /^```stet$/ { inside = 1 }' section.txt > src/main.stet
+  awk '/^That prints:/ { inside = 1; next } inside && /^[^ ]/ { exit } inside && sub(/^    /, "")' \
+    section.txt > promised.txt
+  [ -s promised.txt ] || fail "README.md doesn't say what example $1 prints" promised.txt
 
-stet run src/main.stet > printed.txt 2> said.txt || fail "README.md's example doesn't run" said.txt
-diff promised.txt printed.txt
+  stet run src/main.stet > printed.txt 2> said.txt || fail "example $1 doesn't run" said.txt
+  diff promised.txt printed.txt
+}
+
+# The first example goes last, since the checks below vary it.
+check_example 2
+check_example 1
 
 # Runs the example with the values in $1 in place of its own.
 cp src/main.stet example.txt
