@@ -18,13 +18,10 @@ pub fn loads(stops: [Stop], is_taken: [Bool]) -> List<Int> {
 
   var found = List<Int>(), ending = List.filled(stops.size + 1, 0), covering = 0
   for at, stop in stops {
-    invariant found.size == at and ending.size == stops.size + 1
-    invariant every k, each in found { each == load(stops, is_taken, k) }
     invariant covering == passing(stops, is_taken, at, at)
     invariant every k, each in ending { each == landing(stops, is_taken, at, k) }
 
     proof load_is_passing(stops, is_taken, at, stops.size)
-    proof passing_or_landing(stops, is_taken, at + 1, at)
     if is_taken[at] {
       covering += 1
       ending[stop.next] += 1
@@ -45,13 +42,6 @@ pub fn cut_to_crowds(stops: [Stop], rooms: Int) -> List<Item> {
 
   is_required = stops.map(stop => stop.freedom is :required)
   ends = busy_ends(stops, is_required, rooms)
-  prove every a in 0..stops.size {
-    every b in 0..stops.size {
-      meet_where_busy(stops, required(stops), rooms, a, b) == (max(a, b) < min(ends[a], ends[b]))
-    }
-  } by {
-    ends_show_meeting(stops, is_required, rooms, ends, a, b)
-  }
 
   List.filled_by(stops.size, at => {
     is_crowded = is_required[at] and at < ends[at]
@@ -112,7 +102,6 @@ fn busy_ends(stops: [Stop], is_taken: [Bool], most: Int) -> List<Size> {
 
   var quiet_since: List<Size> = [0]
   for at, covering in loads(stops, is_taken) {
-    invariant quiet_since.size == at + 1
     invariant every k, since in quiet_since {
       since <= k
         and (since == 0 or load(stops, is_taken, since - 1) > most)

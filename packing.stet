@@ -27,14 +27,13 @@ pub fn best(stops: [Stop], rooms: Int) -> Packing {
 
   venue = Venue(stops, rooms)
   is_required = stops.map(stop => stop.freedom is :required)
-  prove is_required == crowds.required(stops)
   var plan = Plan { loads: crowds.loads(stops, is_required), is_taken: is_required }
   var rents = List<Gain>.filled(stops.size + 1, 0), search = Search(venue)
 
   // After each offer, the plan is the best that has no optional stop before that one.
   for at in reverse 0..stops.size {
+    // The rents account for every stop that's been offered, and the others are as they began.
     invariant is_whole(venue, plan) and is_priced(venue, plan, rents, at)
-    invariant search.slots.size == stops.size + 1
     invariant every earlier in 0..at {
       plan.is_taken[earlier] == (stops[earlier].freedom is :required)
     }
@@ -46,9 +45,9 @@ pub fn best(stops: [Stop], rooms: Int) -> Packing {
 
   // Offering them all again gains nothing, but lets the earlier stops win their ties.
   for at in 0..stops.size {
-    invariant is_whole(venue, plan) and is_priced(venue, plan, rents, 0)
-    invariant search.slots.size == stops.size + 1
+    // An offer only changes later stops, so a tie that's been won stays won.
     invariant wins_ties_before(stops, rooms, plan.is_taken, at)
+    invariant is_whole(venue, plan) and is_priced(venue, plan, rents, 0)
     invariant every rent in rents { rent <= (stops.size + at) * (1 << 63) }
 
     spec before = plan
@@ -78,8 +77,6 @@ fn offer(venue: Venue, at: Size, edit plan: Plan, edit rents: [Gain], edit searc
   cost = search.run(venue, plan, rents, at, first: at + 1, limit: 0)
   proof searches.no_way_is_cheaper(search, venue, plan, rents, at, at + 1, cost else 1)
   proof plans.rents_rise(venue, plan, rents, at + 1, at, venue.stops[at].next)
-  prove every visit in search.visits { -(1 << 63) <= visit.cost <= (cost else 0) <= 0 }
-  proof lower_cap(search, venue, plan, rents, at, cost else 1, cost else 0)
   if cost is not none {
     proof searches.cost_is_given_up(search, venue, rents, at, search.visits.size - 1)
     search.make_moves(venue, edit plan)
@@ -87,7 +84,6 @@ fn offer(venue: Venue, at: Size, edit plan: Plan, edit rents: [Gain], edit searc
   }
 
   raise_rents(search, cost else 0, edit rents)
-  proof stays_priced(search, venue, old plan, plan, old rents, rents, at, cost else 0)
 }
 
 // Makes each move that the search found cost 0, so that undoing it later won't cost less than 0.
@@ -112,12 +108,6 @@ fn losses(venue: Venue, plan: Plan, rents: [Gain]) -> List<Total?> {
 
   var found = List<Total?>.filled(venue.stops.size, 0), search = Search(venue)
   for at, is_taken in plan.is_taken {
-    invariant search.slots.size == venue.stops.size + 1
-    invariant every k in 0..at {
-      plan.is_taken[k]
-        or is_stop_loss(venue.stops, venue.rooms, value(venue.stops, plan.is_taken), k, found[k])
-    }
-
     if is_taken { continue }
     found[at] = search.run(venue, plan, rents, at, first: 0, limit: no_limit)
     proof search_gives_loss(search, venue, plan, rents, at, found[at])

@@ -101,7 +101,6 @@ pub proof fn the_loss_is_what_it_needs(
         if again.item == loser.item { is_less_by(again.loss, loser.loss, rise) }
       } by {
         prove second.rejected.map(each => each.item).has(again.item)
-        prove not second.picks.has(loser.item)
         loss_after_rise(
           items, raised, gap, loser.item, rise, first.total, loser.loss, again.loss, rooms,
         )

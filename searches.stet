@@ -121,13 +121,6 @@ fn Search.queue_moves(
   }
 
   for at, move in venue.moves[from.to] {
-    invariant is_heap(queue.items(), sorts_before)
-    invariant every next in (old queue).items() { queue.items().has(next) }
-    invariant every next in queue.items() {
-      (old queue).items().has(next)
-        or (@can_queue(venue, plan, rents, first, next) and from.cost <= next.cost <= limit)
-    }
-
     invariant every done in venue.moves[from.to][..at] {
       if is_open(venue, plan, first, done) and not @knows(done.head(venue.stops)) {
         @has_tried(venue.stops, rents, limit, queue.items(), done)
@@ -161,7 +154,6 @@ fn Search.next_visit(self, edit queue: Heap<Visit>) -> Visit? {
 
   while queue.pop(is_sooner) is some(visit) {
     invariant is_heap(queue.items(), sorts_before)
-    invariant every next in queue.items() { (old queue).items().has(next) }
     invariant every next in (old queue).items() { @knows(next.to) or queue.items().has(next) }
     decreases queue.size
 

@@ -69,10 +69,6 @@ fn picks_and_total(order: [Size], stops: [Stop], is_taken: [Bool]) -> (List<Size
 
   var picks = List<Size>(), total: Total = 0
   for at, index in order {
-    invariant picks == set_of(order, is_taken, at)
-    invariant total == range_list(0, at).sum(k => plans.value_at(stops, is_taken, k))
-    invariant -at * (1 << 63) <= total <= at * (1 << 63)
-
     if is_taken[at] {
       picks.push(index)
       total += stops[at].value

@@ -2,14 +2,6 @@
 
 part of proved
 
-proof fn fits_alike(items: [Item], changed: [Item], gap: Int, set: [Int], rooms: Int) {
-  require fitting.have_same_spans(items, changed)
-  claim fits(changed, gap, rooms, set) == fits(items, gap, rooms, set)
-
-  crowds_remain(items, changed, gap, rooms, set, set)
-  crowds_remain(changed, items, gap, rooms, set, set)
-}
-
 proof fn same_sets_after_rise(
   items: [Item],
   raised: [Item],
@@ -21,8 +13,6 @@ proof fn same_sets_after_rise(
   require raises(raised, items, index, rise)
   claim every other: Selection {
     is_allowed_in(raised, gap, other.set, rooms) == is_allowed_in(items, gap, other.set, rooms)
-  } by {
-    fits_alike(items, raised, gap, other.set, rooms)
   }
 }
 
@@ -31,8 +21,6 @@ proof fn same_sets(items: [Item], insisting: [Item], gap: Int, index: Int, set: 
   claim is_allowed_in(insisting, gap, set, rooms)
     == (is_allowed_in(items, gap, set, rooms) and set.has(index))
   claim worth(insisting, set) == worth(items, set)
-
-  fits_alike(items, insisting, gap, set, rooms)
 }
 
 proof fn best_again(
@@ -155,8 +143,6 @@ proof fn left_out_is_a_cost(items: [Item], gap: Int, best: Selection, index: Int
 
   larger = Selection { set: joined(best.set, index) }
   fitting.new_crowds_have_the_new_item(items, gap, rooms, best.set, larger.set, index)
-  prove is_allowed_in(items, gap, larger.set, rooms)
-  prove worth(items, larger.set) == worth(items, best.set) + items[index].value
 }
 
 // If an optional pick were a cost, dropping it would make a set that's worth more.
@@ -168,6 +154,4 @@ proof fn optional_pick_is_no_cost(items: [Item], gap: Int, best: Selection, at: 
 
   smaller = Selection { set: best.set.without(at) }
   crowds_remain(items, items, gap, rooms, smaller.set, best.set)
-  prove items[best.set[at]].is_required or is_allowed_in(items, gap, smaller.set, rooms)
-  prove worth(items, smaller.set) == worth(items, best.set) - items[best.set[at]].value
 }

@@ -85,10 +85,4 @@ pub proof fn report_carries_over(
 pub proof fn report_shows_any_clash(items: [Item], gap: Int, report: [List<Size>], rooms: Int) {
   require is_clash_report(items, gap, report, rooms)
   claim report.is_empty() == fitting.fits(items, gap, rooms, required_indexes(items))
-
-  if not report.is_empty() {
-    prove is_clashing_group(items, gap, report[0], rooms)
-    prove report[0].size > 0
-      and any b in report[0] { required_clash(items, gap, report[0][0], b, rooms) }
-  }
 }

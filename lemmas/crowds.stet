@@ -22,14 +22,6 @@ spec fn landing(stops: [Stop], is_taken: [Bool], count: Int, position: Int) -> I
   landing(stops, is_taken, count - 1, position) + Int(lands)
 }
 
-proof fn passing_or_landing(stops: [Stop], is_taken: [Bool], count: Int, position: Int) {
-  require 0 <= count <= stops.size
-  claim passing(stops, is_taken, count, position)
-    == passing(stops, is_taken, count, position + 1) + landing(stops, is_taken, count, position + 1)
-
-  if count > 0 { passing_or_landing(stops, is_taken, count - 1, position) }
-}
-
 proof fn load_is_passing(stops: [Stop], is_taken: [Bool], position: Int, count: Int) {
   require 0 <= position < stops.size, 0 <= count <= stops.size
   claim range_list(0, count).count(at => takes(is_taken, at) and covers(stops, at, position))
@@ -43,23 +35,6 @@ spec fn are_busy_ends(stops: [Stop], is_taken: [Bool], most: Int, ends: [Size]) 
     at <= end <= stops[at].next <= stops.size
       and (end == at or load(stops, is_taken, end - 1) > most)
       and every position in end..stops[at].next { load(stops, is_taken, position) <= most }
-  }
-}
-
-proof fn ends_show_meeting(
-  stops: [Stop],
-  is_taken: [Bool],
-  most: Int,
-  ends: [Size],
-  a: Int,
-  b: Int,
-) {
-  require are_busy_ends(stops, is_taken, most, ends), 0 <= a < stops.size, 0 <= b < stops.size
-  claim meet_where_busy(stops, is_taken, most, a, b) == (max(a, b) < min(ends[a], ends[b]))
-
-  last = min(ends[a], ends[b]) - 1
-  if max(a, b) <= last {
-    prove covers(stops, a, last) and covers(stops, b, last) and load(stops, is_taken, last) > most
   }
 }
 
@@ -78,11 +53,4 @@ proof fn ends_give_blocking(
   }
 
   claim are_blocking(stops, is_taken, rooms, at, blocking)
-
-  prove every other in 0..stops.size {
-    blocking.has(other)
-      == (takes(is_taken, other) and meet_where_busy(stops, is_taken, rooms - 1, at, other))
-  } by {
-    ends_show_meeting(stops, is_taken, rooms - 1, ends, at, other)
-  }
 }

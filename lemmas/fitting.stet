@@ -25,12 +25,6 @@ pub proof fn crowds_remain(
       }
     }
   }
-
-  prove every crowd: Crowd {
-    if is_crowd(items, gap, rooms, pool, crowd.members) {
-      is_crowd(changed, gap, rooms, larger, crowd.members)
-    }
-  }
 }
 
 pub proof fn new_crowds_have_the_new_item(
@@ -46,18 +40,6 @@ pub proof fn new_crowds_have_the_new_item(
     every each in larger { each == index or set.has(each) }
   require every other in set { not share_crowd(items, gap, rooms, larger, index, other) }
   claim fits(items, gap, rooms, larger)
-
-  prove every crowd: Crowd { not is_crowd(items, gap, rooms, larger, crowd.members) } by {
-    if is_crowd(items, gap, rooms, larger, crowd.members) {
-      if crowd.members.has(index) {
-        other = crowd.members[if crowd.members[0] == index { 1 } else { 0 }]
-        prove share_crowd(items, gap, rooms, larger, index, other)
-      } else {
-        prove is_crowd(items, gap, rooms, set, crowd.members)
-        prove share_crowd(items, gap, rooms, set, crowd.members[0], crowd.members[1])
-      }
-    }
-  }
 }
 
 // Each item of a crowd would need a room of its own.

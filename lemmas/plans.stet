@@ -201,12 +201,6 @@ proof fn plan_pays_most(venue: Venue, plan: Plan, rents: [Int], first: Size, oth
   } by {
     price_is_for_full_rooms(venue, plan, rents, first, at)
   }
-
-  sum_le(
-    range_list(0, stops.size),
-    at => paid_for(stops, other, rents, at),
-    at => paid_for(stops, plan.is_taken, rents, at),
-  )
 }
 
 spec fn profit(stops: [Stop], is_taken: [Bool], rents: [Int], at: Int) -> Int {

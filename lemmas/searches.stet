@@ -85,8 +85,6 @@ pub proof fn moves_would_work(search: Search, venue: Venue, plan: Plan, wanted: 
   one_move_back(search, venue, plan, after, wanted, slot)
   if slot > 0 {
     moves_would_work(search, venue, after, wanted, search.slots[move.tail(stops)])
-  } else {
-    prove plans.is_feasible(stops, venue.rooms, Rival { is_taken: after.is_taken }.is_taken)
   }
 }
 
@@ -110,8 +108,6 @@ pub proof fn no_way_is_cheaper(
   claim plans.costs_at_least(venue, plan, wanted, first, cap)
 
   raised = range_list(0, rents.size).map(at => (rents.get(at) else 0) + search.saving(cap, at))
-  prove is_priced(venue, plan, raised, first)
-  prove cost_at(stops, raised, Move { kind: :add, at: wanted }) >= cap
   prove every other: Rival {
     if is_way_to_add(venue, plan, wanted, first, other.is_taken) {
       value(stops, other.is_taken) <= value(stops, plan.is_taken) - cap

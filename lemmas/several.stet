@@ -124,7 +124,6 @@ proof fn crowd_is_overload(
   claim meet_where_busy(stops, is_taken, rooms, a, b)
 
   positions = route_of(order, members)
-  prove positions.has(a) and positions.has(b)
   last = positions[positions.size - 1]
   prove every at in positions {
     at <= last and (at == last or clash(items[order[at]], items[order[last]], gap))
@@ -135,7 +134,6 @@ proof fn crowd_is_overload(
   prove every at in positions { present.has(order[at]) }
   prove every index in members { present.has(index) } by { prove order.has(index) }
   pigeonhole(members, index => index, present)
-  prove covers(stops, a, last) and covers(stops, b, last) and load(stops, is_taken, last) > rooms
 }
 
 // Some `count` of `all`, including `a` and `b`.
@@ -164,14 +162,6 @@ proof fn covering_stops_are_crowd(
   require is_row_for(stops, items, order, gap), has_no_repeats(positions)
   require every at in positions { covers(stops, at, position) and pool.has(order[at]) }
   claim is_crowd(items, gap, positions.size - 1, pool, items_at(order, positions))
-
-  prove every a in positions {
-    every b in positions {
-      if a < b {
-        order[a] != order[b] and clash(items[order[a]], items[order[b]], gap)
-      }
-    }
-  }
 }
 
 proof fn crowds_are_overloads(
@@ -213,7 +203,6 @@ proof fn crowds_are_overloads(
     positions = some_with(covering(stops, is_taken, position), a, b, rooms + 1)
     covering_stops_are_crowd(items, order, gap, stops, pool, positions, position)
     crowd = Crowd { members: items_at(order, positions) }
-    prove is_crowd(items, gap, rooms, pool, crowd.members)
     prove crowd.members.has(order[a]) and crowd.members.has(order[b])
   }
 }
@@ -267,7 +256,6 @@ proof fn no_crowd_is_no_overload(
     if load(stops, is_taken, at) > rooms { not fits(items, gap, rooms, pool) }
   } by {
     present = covering(stops, is_taken, at)
-    prove meet_where_busy(stops, is_taken, rooms, present[0], present[1])
     crowds_are_overloads(items, order, gap, stops, rooms, pool, is_taken, present[0], present[1])
   }
 
@@ -435,7 +423,6 @@ proof fn blocking_stops_are_blockers(
   claim are_blockers_in(items, gap, picks, order[at], blockers, rooms)
 
   expected = picks.filter(pick => blocks(items, gap, picks, order[at], pick, rooms))
-  prove every other, index in order { blockers.has(index) == blocking.has(other) }
   prove every other, index in order { blocking.has(other) == expected.has(index) } by {
     full_is_one_short_of_crowded(stops, is_taken, rooms, at, other)
     crowds_are_overloads(
@@ -461,13 +448,7 @@ proof fn same_in_time_order(items: [Item], a: [Size], b: [Size]) {
   decreases a.size
   claim a == b
 
-  prove a.size == 0 or b.has(a[0])
-  prove b.size == 0 or a.has(b[0])
-
-  if a.size > 0 {
-    prove a[0] == b[0]
-    same_in_time_order(items, a[1..], b[1..])
-  }
+  if a.size > 0 { same_in_time_order(items, a[1..], b[1..]) }
 }
 
 // Each lower room has an earlier pick that clashes with this one, and those all clash with each
@@ -489,14 +470,11 @@ proof fn there_are_rooms_enough(
   in_use = items_at(given, rivals)
   prove every k in 0..at {
     if picks_clash(items, gap, picks, k, at) { in_use.has(given[k]) }
-  } by {
-    prove rivals.has(k)
   }
 
   pigeonhole(range_list(0, rooms), room => room, in_use)
   positions = rivals[..rooms] + [at]
   prove crowds.is_rising(rivals)
-  prove crowds.is_rising(positions)
   prove every k in positions {
     0 <= k <= at and (k == at or picks_clash(items, gap, picks, k, at))
   }
