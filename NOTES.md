@@ -1,7 +1,7 @@
 # Notes
 
 ## Open questions about the spec
-None.
+- **Does "programs that give no count work unchanged" cover one that lists every `Problem`, or every field of a `Choice`?** Taken as no, since the new failure and the picks' rooms have to go there. A `match` with no `else` needs an arm for `:no_rooms`, and code that builds a `Choice` needs `rooms`.
 
 ## Rules that must always hold
 1. Every pick has one of the rooms, and no room is ever double-booked, counting the gap. The picks come in time order, and each has the lowest room in which it clashes with no earlier one.
