@@ -17,21 +17,26 @@ part several, lemmas/sets, lemmas/several
 import ./clashes { is_clash_report, required_clash }
 import ./crowds { covers, load, meet_where_busy, takes }
 import ./fitting { Crowd, fits, is_crowd, required_indexes, share_crowd }
+import ./occupancy { Occupancy }
 import ./packing { Packing }
 import ./plans { Rival, is_feasible }
 import ./routes { Freedom, Route, Stop, gain, is_route }
 import ./timeline { clash, comes_before, is_in_time_order, is_sound, precedes }
 
 // A span from `start` up to, but not including, `end`, and its `value`. Set `is_required` if it
-// must be picked.
+// must be picked. If it's picked, it gets its `preferred_room`, unless there's no such room or an
+// earlier pick is still using it.
 pub type Item = timeline.Item
+
+// A room's number, which is any Int from 0 up.
+pub type Room = occupancy.Room
 
 // A sum of values. It's an i128, so no list of items can overflow it.
 pub type Total = routes.Total
 
 pub data Choice {
   picks: List<Size>,  // The chosen items, in time order.
-  rooms: List<Size>,  // `picks[at]` has room `rooms[at]`. Rooms are numbered from 0.
+  rooms: List<Room>,  // `picks[at]` has room `rooms[at]`. Rooms are numbered from 0.
   total: Total,
   rejected: List<Rejection>,  // All the other items, in time order.
 }
@@ -107,7 +112,13 @@ pub fn choose(items: [Item], gap: Int = 0, rooms: Int = 1) -> Choice fails Probl
 
   claim if succeeds { wins_ties_in(items, gap, result.picks, rooms) }
 
-  claim if succeeds { are_lowest_rooms(items, gap, result.picks, result.rooms) }
+  claim if succeeds {
+    are_right_rooms(items, gap, result.picks, result.rooms, rooms)
+  }
+
+  claim if succeeds and (every item in items { item.preferred_room is none }) {
+    are_lowest_rooms(items, gap, result.picks, result.rooms)
+  }
 
   // Nobody is sent to a room that doesn't exist, or arrives before an earlier pick has cleared out
   // of theirs. This doesn't depend on `clash`, or on crowds.
@@ -155,7 +166,7 @@ pub fn choose(items: [Item], gap: Int = 0, rooms: Int = 1) -> Choice fails Probl
   }
 
   rejected = rejections(items, order, picks, losses, gap)
-  Choice { rooms: List<Size>.filled(picks.size, 0), picks, total: ahead[0], rejected }
+  Choice { rooms: List<Room>.filled(picks.size, 0), picks, total: ahead[0], rejected }
 }
 
 // Turns each item into a stop, in time order, so that the best set is the best route.
@@ -290,27 +301,74 @@ pub spec fn has_first_difference(items: [Item], set: [Int], other: [Int]) -> Boo
   }
 }
 
+// Whether each pick is `given` the room that it prefers, if that exists and it clashes with no
+// earlier pick there, and otherwise the lowest room in which it clashes with none.
+pub spec fn are_right_rooms(
+  items: [Item],
+  gap: Int,
+  picks: [Size],
+  given: [Int],
+  rooms: Int,
+) -> Bool {
+  given.size == picks.size
+    and every at in 0..picks.size { has_right_room(items, gap, picks, given, at, rooms) }
+}
+
+pub spec fn has_right_room(
+  items: [Item],
+  gap: Int,
+  picks: [Size],
+  given: [Int],
+  at: Int,
+  rooms: Int,
+) -> Bool {
+  require 0 <= at < given.size, at < picks.size
+
+  if preference(items, picks[at], rooms) is some(room)
+      and is_free(items, gap, picks, given, at, room) {
+    given[at] == room
+  } else {
+    has_lowest_room(items, gap, picks, given, at)
+  }
+}
+
+// The room that item `index` prefers. One that doesn't exist counts as none.
+pub spec fn preference(items: [Item], index: Int, rooms: Int) -> Int? {
+  if items.get(index) is some(item) and item.preferred_room is some(room) and 0 <= room < rooms {
+    room
+  } else {
+    none
+  }
+}
+
+// Whether `picks[at]` clashes with no earlier pick that was `given` the room.
+pub spec fn is_free(
+  items: [Item],
+  gap: Int,
+  picks: [Size],
+  given: [Int],
+  at: Int,
+  room: Int,
+) -> Bool {
+  require 0 <= at <= given.size
+
+  every k in 0..at {
+    given[k] != room or not picks_clash(items, gap, picks, k, at)
+  }
+}
+
 // Whether each pick is `given` the lowest room in which it clashes with no earlier pick.
-pub spec fn are_lowest_rooms(items: [Item], gap: Int, picks: [Size], given: [Size]) -> Bool {
+pub spec fn are_lowest_rooms(items: [Item], gap: Int, picks: [Size], given: [Int]) -> Bool {
   given.size == picks.size
     and every at in 0..picks.size { has_lowest_room(items, gap, picks, given, at) }
 }
 
-pub spec fn has_lowest_room(
-  items: [Item],
-  gap: Int,
-  picks: [Size],
-  given: [Size],
-  at: Int,
-) -> Bool {
+pub spec fn has_lowest_room(items: [Item], gap: Int, picks: [Size], given: [Int], at: Int) -> Bool {
   require 0 <= at < given.size
 
-  (every k in 0..at {
-    given[k] != given[at] or not picks_clash(items, gap, picks, k, at)
-  })
-    and every room in 0..given[at] {
-      any k in 0..at { given[k] == room and picks_clash(items, gap, picks, k, at) }
-    }
+  is_free(items, gap, picks, given, at, given[at]) and every room in 0..given[at] {
+    any k in 0..at { given[k] == room and picks_clash(items, gap, picks, k, at) }
+  }
 }
 
 pub spec fn picks_clash(items: [Item], gap: Int, picks: [Size], i: Int, j: Int) -> Bool {

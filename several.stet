@@ -12,7 +12,7 @@ fn choose_for_several(items: [Item], order: [Size], gap: Int, rooms: Int) -> Cho
 
   claim if succeeds {
     is_best(items, gap, rooms, result.picks, result.total)
-      and are_lowest_rooms(items, gap, result.picks, result.rooms)
+      and are_right_rooms(items, gap, result.picks, result.rooms, rooms)
       and (every room in result.rooms { room < rooms })
       and are_explained(items, gap, rooms, result.picks, result.total, result.rejected)
   }
@@ -35,7 +35,7 @@ fn choose_for_several(items: [Item], order: [Size], gap: Int, rooms: Int) -> Cho
   (picks, total) = picks_and_total(order, stops, best.is_taken)
   proof packing_is_best(items, order, gap, stops, rooms, best.is_taken, picks)
 
-  given = lowest_free_rooms(items, picks, gap)
+  given = give_rooms(items, picks, gap, rooms)
   prove every at, room in given { room < rooms } by {
     there_are_rooms_enough(items, gap, rooms, picks, given, at)
   }
@@ -132,23 +132,25 @@ fn crowded_out(
   rejected
 }
 
-// Gives each pick the lowest room in which it clashes with no earlier pick.
-fn lowest_free_rooms(items: [Item], picks: [Size], gap: Int) -> List<Size> {
+// Gives each pick the room that it prefers, if that exists and it clashes with no earlier pick
+// there. Otherwise it gets the lowest room in which it clashes with none.
+fn give_rooms(items: [Item], picks: [Size], gap: Int, rooms: Int) -> List<Room> {
   proved require is_sound(items, gap), is_in_time_order(items, picks)
-  claim are_lowest_rooms(items, gap, picks, result)
+  claim are_right_rooms(items, gap, picks, result, rooms)
 
-  // `latest` has the position in `picks` of the latest pick in each room that's been used.
-  var given = List<Size>(), latest = List<Size>()
-  for at, pick in picks {
-    invariant given.size == at and every k in 0..at { has_lowest_room(items, gap, picks, given, k) }
-    invariant every room, last in latest { last < at and given[last] == room }
-    invariant every k, room in given {
-      room < latest.size and items[picks[k]].end <= items[picks[latest[room]]].end
+  var given = List<Room>(), booked = Occupancy.new(picks.size)
+  for pick in picks {
+    item = items[pick]
+    room = if item.preferred_room is some(preferred)
+        and 0 <= preferred < rooms
+        and booked.free_from(preferred) <= item.start {
+      preferred
+    } else {
+      booked.lowest_free(item.start)
     }
 
-    free = latest.find_where(last => precedes(items[picks[last]], items[pick], gap))
-    given.push(free else latest.size)
-    if free is some(room) { latest[room] = at } else { latest.push(at) }
+    given.push(room)
+    booked.book(room, i128(item.end) + gap)
   }
 
   given

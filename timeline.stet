@@ -1,7 +1,13 @@
 // Items, and how they stand to one another in time.
 
 // Something that wants the positions from `start` up to, but not including, `end`.
-pub data Item { start: Int, end: Int, value: Int, is_required: Bool = false }
+pub data Item {
+  start: Int,
+  end: Int,
+  value: Int,
+  is_required: Bool = false,
+  preferred_room: Int? = none,
+}
 
 // Whether `first` ends at least `gap` before `second` starts. Two items clash if neither one
 // precedes the other.

@@ -1,6 +1,7 @@
 // Compares the package with a model that tries every subset.
 import bestspans { Choice, Item, choose }
 import random
+import ./helpers { losers }
 
 // Two items clash if each starts before the other's turnaround is over.
 fn clash(a: Item, b: Item, gap: Int) -> Bool {
@@ -38,16 +39,17 @@ fn crowds(items: [Item], gap: Int, rooms: Int, pool: [Size]) -> List<List<Size>>
   sets.filter(set => set.size == rooms + 1)
 }
 
-fn lowest_rooms(items: [Item], gap: Int, picks: [Size]) -> List<Size> {
-  var given = List<Size>()
+fn rooms_for(items: [Item], gap: Int, rooms: Int, picks: [Size]) -> List<Int> {
+  var given = List<Int>()
   for pick in picks {
-    var in_use = Set<Size>(), room: Size = 0
+    var in_use = Set<Int>(), lowest = 0
     for at, other_room in given {
       if clash(items[pick], items[picks[at]], gap) { in_use.add(other_room) }
     }
 
-    while in_use.has(room) { room += 1 }
-    given.push(room)
+    while in_use.has(lowest) { lowest += 1 }
+    wanted = items[pick].preferred_room else lowest
+    given.push(if wanted < 0 or wanted >= rooms or in_use.has(wanted) { lowest } else { wanted })
   }
 
   given
@@ -96,7 +98,7 @@ fn check_against_model(items: [Item], gap: Int, rooms: Int) {
   choice = choose(items, gap, rooms)
   expect choice.total == best
   expect sets.first_where(set => worth(items, set) == best) == choice.picks
-  expect choice.rooms == lowest_rooms(items, gap, choice.picks)
+  expect choice.rooms == rooms_for(items, gap, rooms, choice.picks)
 
   others = in_time_order(items).filter(index => not choice.picks.has(index))
   expect choice.rejected.map(rejection => rejection.item) == others
@@ -130,6 +132,37 @@ test "it agrees with the model on crowded items" {
     items = crowded_items(u64(seed), seed % 11, if seed % 4 == 0 { 2 } else { 8 }, rooms)
     check_against_model(items, seed % 3, rooms)
   }
+}
+
+// Has two items in three prefer a room, from one below the lowest to one above the highest.
+fn with_preferences(take items: List<Item>, seed: u64, rooms: Int) -> List<Item> {
+  var rng = random.new(~seed)
+  for edit item in items {
+    if rng.below(3) > 0 { item.preferred_room = rng.below(rooms + 2) - 1 }
+  }
+
+  items
+}
+
+test "it agrees with the model on items that prefer rooms" {
+  rooms = each(1, 2, 3)
+  for seed in 0..1000 {
+    items = crowded_items(u64(seed), seed % 11, if seed % 4 == 0 { 2 } else { 8 }, rooms)
+    check_against_model(with_preferences(items, u64(seed), rooms), seed % 3, rooms)
+  }
+}
+
+test "in longer lists, with more rooms, preferences change the rooms and nothing else" {
+  gap = each(0, 2)
+  rooms = each(5, 20, 200)
+  seed = u64(each(0..4))
+  plain = crowded_items(seed, 120, 1_000_000, rooms)
+  items = with_preferences(plain, seed, rooms)
+  before = choose(plain, gap, rooms)
+  after = choose(items, gap, rooms)
+  expect after.rooms == rooms_for(items, gap, rooms, after.picks) and after.rooms != before.rooms
+  expect after.picks == before.picks and after.total == before.total
+  expect losers(after) == losers(before)
 }
 
 test "it agrees with the model on numbers of any size" (drawn: List<Item>, gap: Int) {

@@ -1,10 +1,5 @@
-import bestspans { Choice, Problem, Total, choose }
-import ./helpers { required, span }
-
-// Each rejected item, with its blockers and its loss.
-fn losers(choice: Choice) -> List<(Size, List<Size>, Total?)> {
-  choice.rejected.map(each => (each.item, copy each.blockers(), each.loss))
-}
+import bestspans { Problem, choose }
+import ./helpers { losers, required, span }
 
 test "filling one room first isn't best" {
   choice = choose([span(0, 2, 5), span(1, 4, 4), span(3, 6, 4), span(5, 7, 5)], rooms: 2)

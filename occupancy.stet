@@ -1,0 +1,28 @@
+// When each room comes free, as picks are given rooms in time order.
+
+// A room's number. A preferred one can be too large for a Size.
+pub type Room = Int where it >= 0
+
+// Low rooms are searched in order, which is many times faster in a list than in a map. High ones
+// are only asked for by number, and are in a map so that the rooms between them cost nothing.
+pub data Occupancy { low: List<i128>, high: Map<Room, i128> }
+
+// When a room that hasn't been used is free from. No item starts earlier.
+pub const earliest: i128 = Int.min_value()
+
+// There's a low room for each pick, so one of them is always free.
+pub fn Occupancy.new(pick_count: Size) -> Occupancy {
+  Occupancy { low: List.filled(pick_count, earliest), high: Map() }
+}
+
+pub fn Occupancy.free_from(self, room: Room) -> i128 {
+  if room < @low.size { @low[room] } else { @high.get(room) else earliest }
+}
+
+pub fn Occupancy.lowest_free(self, time: Int) -> Size {
+  @low.find_where(free_from => free_from <= time) else panic("there are more picks than low rooms")
+}
+
+pub fn Occupancy.book(edit self, room: Room, until: i128) {
+  if room < @low.size { @low[room] = until } else { @high[room] = until }
+}
