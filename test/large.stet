@@ -119,6 +119,18 @@ fn every_item_gets_its_own_room() {
   verify(choice.total == year_count and choice.rooms == choice.picks, "the rooms")
 }
 
+// Half the items prefer high rooms that are far apart, and the others fill the lowest.
+fn high_rooms_are_preferred() {
+  step = Int.max_value() / year_count
+  items = List.filled_by(year_count, i => {
+    Item { start: 0, end: 1, value: 1, preferred_room: if i % 2 == 1 { i * step } else { none } }
+  })
+
+  choice = choose(items, rooms: Int.max_value())
+  expected = List.filled_by(year_count, i => items[i].preferred_room else (i / 2))
+  verify(choice.total == year_count and choice.rooms == expected, "the rooms")
+}
+
 fn main() {
   run_in_time("many blockers", every_pick_blocks_every_loser)
   run_in_time("one large clash", all_are_required_and_clash)
@@ -129,4 +141,5 @@ fn main() {
   run_in_time("a year of fees by the minute", () => busy_year(length => length))
   run_in_time("a year of ties", () => busy_year(_ => 1))
   run_in_time("rooms to spare", every_item_gets_its_own_room)
+  run_in_time("high rooms", high_rooms_are_preferred)
 }
