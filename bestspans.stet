@@ -131,6 +131,17 @@ pub fn choose(items: [Item], gap: Int = 0, rooms: Int = 1) -> Choice fails Probl
     }
   }
 
+  // Nobody is sent away from the room that they asked for while it stands empty.
+  claim if succeeds {
+    every at, pick in result.picks {
+      if items[pick].preferred_room is some(room) and 0 <= room < rooms {
+        result.rooms[at] == room or any k in 0..at {
+          result.rooms[k] == room and items[pick].start - items[result.picks[k]].end < gap
+        }
+      }
+    }
+  }
+
   claim if succeeds { are_the_rest(items, result.picks, result.rejected) }
   claim if succeeds {
     every rejection in result.rejected {

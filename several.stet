@@ -139,7 +139,12 @@ fn give_rooms(items: [Item], picks: [Size], gap: Int, rooms: Int) -> List<Room> 
   claim are_right_rooms(items, gap, picks, result, rooms)
 
   var given = List<Room>(), booked = Occupancy.new(picks.size)
-  for pick in picks {
+  for at, pick in picks {
+    invariant given.size == at
+      and every k in 0..at { has_right_room(items, gap, picks, given, k, rooms) }
+    invariant booked.low.size == picks.size and booked.low_used() <= at
+    invariant is_booked_for(booked, items, gap, picks, given)
+
     item = items[pick]
     room = if item.preferred_room is some(preferred)
         and 0 <= preferred < rooms

@@ -99,8 +99,8 @@ spec fn covering(stops: [Stop], is_taken: [Bool], position: Int) -> [Int] {
   range_list(0, stops.size).filter(at => takes(is_taken, at) and covers(stops, at, position))
 }
 
-spec fn items_at(order: [Size], positions: [Int]) -> [Int] {
-  positions.map(at => Int(order.get(at) else 0))
+spec fn items_at(order: [Int], positions: [Int]) -> [Int] {
+  positions.map(at => order.get(at) else 0)
 }
 
 // All of a crowd covers the position of its latest item.
@@ -451,18 +451,35 @@ proof fn same_in_time_order(items: [Item], a: [Size], b: [Size]) {
   if a.size > 0 { same_in_time_order(items, a[1..], b[1..]) }
 }
 
-// Each lower room has an earlier pick that clashes with this one, and those all clash with each
-// other.
+// Whether each room is booked until the picks that were `given` it have all cleared out.
+spec fn is_booked_for(
+  booked: Occupancy,
+  items: [Item],
+  gap: Int,
+  picks: [Size],
+  given: [Int],
+) -> Bool {
+  require is_in_time_order(items, picks), given.size <= picks.size
+
+  (every k, room in given { items[picks[k]].end + gap <= booked.until(room) }) and every room: Int {
+    booked.until(room) == occupancy.earliest or any k in 0..given.size {
+      given[k] == room and items[picks[k]].end + gap == booked.until(room)
+    }
+  }
+}
+
+// A preferred room exists. Below any other, each room has an earlier pick that clashes with this
+// one, and those all clash with each other.
 proof fn there_are_rooms_enough(
   items: [Item],
   gap: Int,
   rooms: Int,
   picks: [Size],
-  given: [Size],
+  given: [Int],
   at: Int,
 ) {
   require rooms >= 1, is_in_time_order(items, picks), is_allowed_in(items, gap, picks, rooms)
-  require are_lowest_rooms(items, gap, picks, given), 0 <= at < picks.size
+  require are_right_rooms(items, gap, picks, given, rooms), 0 <= at < picks.size
   claim given[at] < rooms
 
   if given[at] < rooms { return }
