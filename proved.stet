@@ -1,15 +1,16 @@
 // Rules that compare two calls, or that follow from what `choose` claims. This file is only here
 // for its proofs, and users can't import it.
 
-part lemmas/changes
+part lemmas/changes, lemmas/preferences
 
 import ./bestspans {
   Choice, Item, Rejection, Selection, choose, has_set_with_in, is_allowed_in, is_loss_in,
-  is_solvable_in, is_unbeaten_in, wins_ties_in, joined, worth, Total,
+  is_solvable_in, is_unbeaten_in, wins_ties_in, joined, worth, Total, are_blockers_in,
+  are_explained, blocks, has_first_difference, is_best, same_in_time_order,
 }
 import ./clashes { required_clash }
 import ./fitting { crowds_remain, fits, required_indexes, share_crowd }
-import ./timeline { clash, is_sound }
+import ./timeline { clash, is_in_time_order, is_sound }
 
 // However someone else gives rooms to items, if they leave out no required one and double-book no
 // room, then `choose` succeeds and does at least as well. This doesn't depend on what a crowd is.
@@ -164,6 +165,27 @@ pub proof fn no_group_can_be_split(items: [Item], gap: Int, at: Size, half: [Siz
   }
 }
 
+// Preferences never change the picks, the total, a loss or a list of blockers.
+pub proof fn preferences_only_change_rooms(items: [Item], changed: [Item], gap: Int, rooms: Int) {
+  claim if only_preferences_differ(items, changed) and choose(items, gap, rooms) returns first {
+    choose(changed, gap, rooms) returns second
+      and first.picks == second.picks
+      and first.total == second.total
+      and are_same_rejections(first.rejected, second.rejected)
+  }
+
+  if only_preferences_differ(items, changed) and choose(items, gap, rooms) returns first {
+    crowds_remain(changed, items, gap, rooms, required_indexes(changed), required_indexes(items))
+    prove is_solvable_in(changed, gap, rooms)
+    if choose(changed, gap, rooms) returns second {
+      same_picks(items, changed, gap, rooms, first.picks, second.picks)
+      same_rejections(
+        items, changed, gap, rooms, first.picks, first.total, first.rejected, second.rejected,
+      )
+    }
+  }
+}
+
 // The claims above are written in terms of these definitions.
 
 // Whether `set` names different items, has each required one, and can use the rooms that are
@@ -173,6 +195,18 @@ spec fn is_schedule(items: [Item], gap: Int, rooms: Int, set: [Size], given: [Si
     and set.all_distinct(index => index)
     and (every index, item in items { set.has(index) or not item.is_required })
     and fitting.can_use_rooms(items, gap, rooms, set, given)
+}
+
+spec fn only_preferences_differ(items: [Item], changed: [Item]) -> Bool {
+  changed.size == items.size and every index, item in items {
+    changed[index] == Item { ..item, preferred_room: changed[index].preferred_room }
+  }
+}
+
+spec fn are_same_rejections(a: [Rejection], b: [Rejection]) -> Bool {
+  a.size == b.size and every at, each in a {
+    each.item == b[at].item and each.loss == b[at].loss and each.blockers() == b[at].blockers()
+  }
 }
 
 spec fn also_requires(changed: [Item], items: [Item], index: Int) -> Bool {

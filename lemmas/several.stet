@@ -11,7 +11,7 @@ spec fn is_row_for(stops: [Stop], items: [Item], order: [Size], gap: Int) -> Boo
     and every index in 0..items.size { order.has(index) }
 }
 
-spec fn is_best(items: [Item], gap: Int, rooms: Int, picks: [Size], total: Int) -> Bool {
+internal spec fn is_best(items: [Item], gap: Int, rooms: Int, picks: [Size], total: Int) -> Bool {
   is_allowed_in(items, gap, picks, rooms)
     and is_in_time_order(items, picks)
     and total == worth(items, picks)
@@ -19,7 +19,7 @@ spec fn is_best(items: [Item], gap: Int, rooms: Int, picks: [Size], total: Int) 
     and wins_ties_in(items, gap, picks, rooms)
 }
 
-spec fn are_explained(
+internal spec fn are_explained(
   items: [Item],
   gap: Int,
   rooms: Int,
@@ -442,7 +442,7 @@ proof fn blocking_stops_are_blockers(
   same_in_time_order(items, blockers, expected)
 }
 
-proof fn same_in_time_order(items: [Item], a: [Size], b: [Size]) {
+internal proof fn same_in_time_order(items: [Item], a: [Size], b: [Size]) {
   require is_in_time_order(items, a), is_in_time_order(items, b)
   require every index in a { b.has(index) }, every index in b { a.has(index) }
   decreases a.size
