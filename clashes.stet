@@ -1,7 +1,7 @@
 // Finds the required items that clash with one another. It reports groups and not pairs, since n
 // items can make nearly n * n / 2 pairs.
 
-part lemmas/clashes
+part lemmas/clashes, lemmas/reports
 
 import ./fitting { required_indexes, share_crowd }
 import ./timeline { Item, clash, comes_before, is_in_time_order, is_sound, precedes }

@@ -6,7 +6,7 @@ part lemmas/changes, lemmas/preferences
 import ./bestspans {
   Choice, Item, Rejection, Selection, choose, has_set_with_in, is_allowed_in, is_loss_in,
   is_solvable_in, is_unbeaten_in, wins_ties_in, joined, worth, Total, are_blockers_in,
-  are_explained, blocks, has_first_difference, is_best, same_in_time_order,
+  are_explained, blocks, has_first_difference, is_best,
 }
 import ./clashes { required_clash }
 import ./fitting { crowds_remain, fits, required_indexes, share_crowd }
@@ -182,6 +182,23 @@ pub proof fn preferences_only_change_rooms(items: [Item], changed: [Item], gap: 
       same_rejections(
         items, changed, gap, rooms, first.picks, first.total, first.rejected, second.rejected,
       )
+    }
+  }
+}
+
+// Nor do they change a failure.
+pub proof fn preferences_change_no_failure(items: [Item], changed: [Item], gap: Int, rooms: Int) {
+  claim if only_preferences_differ(items, changed) and choose(items, gap, rooms) fails first {
+    choose(changed, gap, rooms) fails second and first == second
+  }
+
+  if only_preferences_differ(items, changed)
+      and choose(items, gap, rooms) fails :required_clash(first) {
+    crowds_remain(items, changed, gap, rooms, required_indexes(items), required_indexes(changed))
+    prove not is_solvable_in(changed, gap, rooms)
+    clashes.report_remains(items, changed, gap, first, rooms)
+    if choose(changed, gap, rooms) fails :required_clash(second) {
+      clashes.only_one_report(changed, gap, first, second, rooms)
     }
   }
 }

@@ -90,3 +90,12 @@ pub spec fn is_in_time_order(items: [Item], indexes: [Int]) -> Bool {
     every i in 0..j { comes_before(items, indexes[i], indexes[j]) }
   }
 }
+
+pub proof fn same_in_time_order(items: [Item], a: [Size], b: [Size]) {
+  require is_in_time_order(items, a), is_in_time_order(items, b)
+  require every index in a { b.has(index) }, every index in b { a.has(index) }
+  decreases a.size
+  claim a == b
+
+  if a.size > 0 { same_in_time_order(items, a[1..], b[1..]) }
+}

@@ -106,7 +106,7 @@ proof fn same_rejections(
     are_explained(changed, gap, rooms, picks, total, b)
   claim are_same_rejections(a, b)
 
-  same_in_time_order(items, a.map(each => each.item), b.map(each => each.item))
+  timeline.same_in_time_order(items, a.map(each => each.item), b.map(each => each.item))
   prove a.size == b.size
   prove every at, each in a { each.item == b[at].item }
   prove every at, each in a {

@@ -439,16 +439,7 @@ proof fn blocking_stops_are_blockers(
   }
 
   prove every index in expected { order.has(index) }
-  same_in_time_order(items, blockers, expected)
-}
-
-internal proof fn same_in_time_order(items: [Item], a: [Size], b: [Size]) {
-  require is_in_time_order(items, a), is_in_time_order(items, b)
-  require every index in a { b.has(index) }, every index in b { a.has(index) }
-  decreases a.size
-  claim a == b
-
-  if a.size > 0 { same_in_time_order(items, a[1..], b[1..]) }
+  timeline.same_in_time_order(items, blockers, expected)
 }
 
 // Whether each room is booked until the picks that were `given` it have all cleared out.
