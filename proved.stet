@@ -6,7 +6,7 @@ part lemmas/changes, lemmas/preferences
 import ./bestspans {
   Choice, Item, Rejection, Selection, choose, has_set_with_in, is_allowed_in, is_loss_in,
   is_solvable_in, is_unbeaten_in, wins_ties_in, joined, worth, Total, are_blockers_in,
-  are_explained, blocks, has_first_difference, is_best,
+  are_explained, are_right_rooms, picks_clash, preference, blocks, has_first_difference, is_best,
 }
 import ./clashes { required_clash }
 import ./fitting { crowds_remain, fits, required_indexes, share_crowd }
@@ -203,6 +203,38 @@ pub proof fn preferences_change_no_failure(items: [Item], changed: [Item], gap: 
   }
 }
 
+// A loser's preference, or one for a room that doesn't exist, doesn't even change a room.
+pub proof fn other_preferences_have_no_effect(
+  items: [Item],
+  changed: [Item],
+  gap: Int,
+  rooms: Int,
+) {
+  claim if only_preferences_differ(items, changed)
+      and choose(items, gap, rooms) returns first
+      and prefer_alike(items, changed, first.picks, rooms) {
+    choose(changed, gap, rooms) returns second and first.rooms == second.rooms
+  }
+
+  preferences_only_change_rooms(items, changed, gap, rooms)
+  if only_preferences_differ(items, changed)
+      and choose(items, gap, rooms) returns first
+      and prefer_alike(items, changed, first.picks, rooms)
+      and choose(changed, gap, rooms) returns second {
+    same_rooms(items, changed, gap, rooms, first.picks, first.rooms, second.rooms, first.picks.size)
+  }
+}
+
+// If every pick prefers one of the rooms, and no two that clash prefer the same, nobody is moved.
+pub proof fn a_working_schedule_is_kept(items: [Item], gap: Int, rooms: Int) {
+  claim if choose(items, gap, rooms) returns choice
+      and prefer_a_schedule(items, gap, choice.picks, rooms) {
+    every at, pick in choice.picks {
+      items[pick].preferred_room is some(room) and choice.rooms[at] == room
+    }
+  }
+}
+
 // The claims above are written in terms of these definitions.
 
 // Whether `set` names different items, has each required one, and can use the rooms that are
@@ -217,6 +249,22 @@ spec fn is_schedule(items: [Item], gap: Int, rooms: Int, set: [Size], given: [Si
 spec fn only_preferences_differ(items: [Item], changed: [Item]) -> Bool {
   changed.size == items.size and every index, item in items {
     changed[index] == Item { ..item, preferred_room: changed[index].preferred_room }
+  }
+}
+
+spec fn prefer_alike(items: [Item], changed: [Item], picks: [Size], rooms: Int) -> Bool {
+  every pick in picks {
+    preference(items, pick, rooms) == preference(changed, pick, rooms)
+  }
+}
+
+spec fn prefer_a_schedule(items: [Item], gap: Int, picks: [Size], rooms: Int) -> Bool {
+  every at, pick in picks {
+    preference(items, pick, rooms) is not none and every k in 0..at {
+      if picks_clash(items, gap, picks, k, at) {
+        preference(items, picks[k], rooms) != preference(items, pick, rooms)
+      }
+    }
   }
 }
 

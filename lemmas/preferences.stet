@@ -116,3 +116,25 @@ proof fn same_rejections(
     same_blockers(items, changed, gap, rooms, picks, each.item, each.blockers(), b[at].blockers())
   }
 }
+
+proof fn same_rooms(
+  items: [Item],
+  changed: [Item],
+  gap: Int,
+  rooms: Int,
+  picks: [Size],
+  a: [Int],
+  b: [Int],
+  count: Int,
+) {
+  require only_preferences_differ(items, changed), prefer_alike(items, changed, picks, rooms)
+  require are_right_rooms(items, gap, picks, a, rooms),
+    are_right_rooms(changed, gap, picks, b, rooms)
+  require 0 <= count <= picks.size, every room in a { room >= 0 }, every room in b { room >= 0 }
+  decreases count
+  claim every at in 0..count { a[at] == b[at] }
+
+  if count > 0 {
+    same_rooms(items, changed, gap, rooms, picks, a, b, count - 1)
+  }
+}
