@@ -1,6 +1,6 @@
 # bestspans
 
-A Stet package that chooses the most valuable set of spans that don't clash, such as phrases marked in a text or bookings for a hall. You can require some items, ask for a gap between picks, and fill several rooms at once. For every item that loses, it lists the picks in its way, and says how much more it would need to be worth.
+A Stet package that chooses the most valuable set of spans that don't clash, such as phrases marked in a text or bookings for a hall. You can require some items, ask for a gap between picks, fill several rooms at once, and say which room an item prefers. For every item that loses, it lists the picks in its way, and says how much more it would need to be worth.
 
 ## Using it
 
@@ -77,9 +77,45 @@ That prints:
 
 Yoga isn't blamed, since it only meets the fair while a room stands free.
 
+## Preferred rooms
+
+Any item may prefer a room, by its number:
+
+```stet
+import local/bestspans { Item, choose }
+
+fn main() {
+  names = ["Choir", "Yoga", "Chess"]
+  items = [
+    Item { start: 9, end: 15, value: 50, preferred_room: 2 },
+    Item { start: 10, end: 12, value: 90 },
+    Item { start: 11, end: 17, value: 70, preferred_room: 2 },
+  ]
+
+  choice = choose(items, rooms: 3)
+  for at, pick in choice.picks {
+    room = choice.rooms[at]
+    is_moved = items[pick].preferred_room is some(preferred) and preferred != room
+    Console.print("{names[pick]} {if is_moved { "is moved to" } else { "gets" }} room {room}")
+  }
+}
+```
+
+That prints:
+
+    Choir gets room 2
+    Yoga gets room 0
+    Chess is moved to room 1
+
+The picks are given their rooms in time order. Each gets the room that it prefers, even if lower ones stand empty, unless it clashes with an earlier pick there. If it does, or if it prefers none, it gets the lowest room in which it clashes with no earlier pick.
+
+A preference for a room that doesn't exist counts as none, so you can try the same list with fewer rooms. A loser's preference has no effect. Preferences never change the picks, the total, a loss, a list of blockers or a failure.
+
+To keep bookings in place when you choose again, have each prefer the room that it was given. Nobody is then moved, unless a new item is picked. Rooms aren't held back for later picks, so a new pick may take a room that a later one prefers, and moving that one may move others.
+
 ## The call
 
-`choose(items, gap: 0, rooms: 1)` takes a list of `Item { start, end, value, is_required: false }`. Starts, ends and values can be any Int. Results name an item by its index in your list.
+`choose(items, gap: 0, rooms: 1)` takes a list of `Item { start, end, value, is_required: false, preferred_room: none }`. Starts, ends, values and preferred rooms can be any Int. Results name an item by its index in your list.
 
 A span doesn't include its end. Two items clash unless one ends at least `gap` before the other starts, so with no gap they may touch. A span may be empty, and still clashes with one that it's strictly inside. *Time order* is by start, then by end, and then by index.
 
@@ -88,7 +124,7 @@ Rooms are alike, and are numbered from 0. A pick keeps one room for its whole sp
 | In the result | What it is |
 |-|-|
 | `choice.picks` | The most valuable set that fits and has every required item, in time order. |
-| `choice.rooms` | The room of each pick, so `picks[at]` is in `rooms[at]`. Each has the lowest room in which it clashes with no earlier pick. |
+| `choice.rooms` | The room of each pick, so `picks[at]` is in `rooms[at]`. Each has its preferred room if that's free, and otherwise the lowest that is. A `Room` is an Int from 0 up, and can be too large for a `Size`. |
 | `choice.total` | What the picks are worth. Totals and losses are i128s, so they can't overflow. |
 | `choice.rejected` | A `Rejection` for each other item, in time order. |
 | `rejection.item` | The item's index. |
@@ -114,14 +150,17 @@ With several rooms, it takes O(n² log n) time, so twice the items take about fo
 
 Memory is then O(n) plus those lists, which are all kept. It's about 15 MB for those 40,000 requests. The lists can grow to O(n²) if long items lose: 2,500 losers with 2,500 blockers each take about 120 MB.
 
-Neither bound grows with the number of rooms, and rooms beyond the number of items cost nothing.
+Neither bound grows with the number of rooms, and rooms beyond the number of items cost nothing. Nor does either grow with a preferred room's number.
 
 ## What's proved
 
 These are proved for every input and every number of rooms, given that the standard library keeps its own claims. The claims are on `choose` in [bestspans.stet](bestspans.stet), and in [proved.stet](proved.stet).
 
 - The picks include every required item, and are in time order.
-- Every pick has one of the rooms, and no room is ever double-booked, counting the gap. Each pick has the lowest room in which it clashes with no earlier one.
+- Every pick has one of the rooms, and no room is ever double-booked, counting the gap.
+- Each pick has the room that it prefers, if that exists and it clashes with no earlier pick there. Otherwise it has the lowest room in which it clashes with no earlier one.
+- If every pick prefers a room that exists, and no two that clash prefer the same, they all get their rooms.
+- Two lists that differ only in their preferences have the same picks, total, losses and blockers, or else the same failure. Changing a loser's preference, or dropping one for a room that doesn't exist, changes no room either.
 - The total is what the picks are worth, and no set that fits and has the required items is worth more.
 - If another such set is worth the same, the picks have the earliest item that the two don't share.
 - Every item that isn't picked is rejected once, in time order, and its blockers are exactly the picks that are in a crowd made of it and picks, in time order.
@@ -137,7 +176,7 @@ The proofs stop at what `choose` returns. They say nothing of time or memory, or
 ## What's only tested
 
 - The messages: their wording, and that the one for a clash leaves out no item.
-- Speed: [test/large.stet](test/large.stet) runs a million items for one room in five shapes, and 5,000 for several rooms in four, and fails if one takes over 30 seconds. The times above were measured by hand, and so was memory, at about 110 MB for a million items in one room.
+- Speed: [test/large.stet](test/large.stet) runs a million items for one room in five shapes, and 5,000 for several rooms in five, and fails if one takes over 30 seconds. The times above were measured by hand, and so was memory, at 130 to 170 MB for a million items in one room, counting the list itself.
 - The examples above, that `stet add` has no guard or loop to warn of, and that a program that `must not panic` can call `choose`: [test/newcomer.sh](test/newcomer.sh) tries those in a new project.
 
 The tests also compare `choose` with a model that tries every subset and every way to give out up to three rooms, and shares no code with it or its claims.

@@ -50,6 +50,7 @@ check_example() {
 }
 
 # The first example goes last, since the checks below vary it.
+check_example 3
 check_example 2
 check_example 1
 
