@@ -176,7 +176,6 @@ pub proof fn preferences_only_change_rooms(items: [Item], changed: [Item], gap: 
 
   if only_preferences_differ(items, changed) and choose(items, gap, rooms) returns first {
     crowds_remain(changed, items, gap, rooms, required_indexes(changed), required_indexes(items))
-    prove is_solvable_in(changed, gap, rooms)
     if choose(changed, gap, rooms) returns second {
       same_picks(items, changed, gap, rooms, first.picks, second.picks)
       same_rejections(
@@ -195,7 +194,6 @@ pub proof fn preferences_change_no_failure(items: [Item], changed: [Item], gap: 
   if only_preferences_differ(items, changed)
       and choose(items, gap, rooms) fails :required_clash(first) {
     crowds_remain(items, changed, gap, rooms, required_indexes(items), required_indexes(changed))
-    prove not is_solvable_in(changed, gap, rooms)
     clashes.report_remains(items, changed, gap, first, rooms)
     if choose(changed, gap, rooms) fails :required_clash(second) {
       clashes.only_one_report(changed, gap, first, second, rooms)

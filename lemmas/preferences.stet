@@ -3,25 +3,11 @@
 
 part of proved
 
-proof fn same_crowds(items: [Item], changed: [Item], gap: Int, rooms: Int, pool: [Int]) {
-  require only_preferences_differ(items, changed)
-  claim every a in 0..items.size {
-    every b in 0..items.size {
-      share_crowd(items, gap, rooms, pool, a, b) == share_crowd(changed, gap, rooms, pool, a, b)
-    }
-  }
-
-  crowds_remain(items, changed, gap, rooms, pool, pool)
-  crowds_remain(changed, items, gap, rooms, pool, pool)
-}
-
 proof fn same_sets_and_worths(items: [Item], changed: [Item], gap: Int, rooms: Int) {
   require only_preferences_differ(items, changed)
   claim every other: Selection {
     is_allowed_in(items, gap, other.set, rooms) == is_allowed_in(changed, gap, other.set, rooms)
       and worth(items, other.set) == worth(changed, other.set)
-  } by {
-    same_crowds(items, changed, gap, rooms, other.set)
   }
 }
 
@@ -31,12 +17,8 @@ proof fn same_picks(items: [Item], changed: [Item], gap: Int, rooms: Int, a: [Si
     is_best(changed, gap, rooms, b, worth(changed, b))
   claim a == b and worth(items, a) == worth(changed, b)
 
+  // Each is allowed for the other's items, so they tie, and each must win that tie.
   same_sets_and_worths(items, changed, gap, rooms)
-  first = Selection { set: a }
-  second = Selection { set: b }
-  prove worth(items, first.set) == worth(changed, second.set)
-  prove has_first_difference(items, a, second.set)
-  prove has_first_difference(changed, b, first.set)
   only_one_wins_a_tie(items, a, b)
 }
 
@@ -46,10 +28,7 @@ proof fn only_one_wins_a_tie(items: [Item], a: [Size], b: [Size]) {
   decreases a.size
   claim a == b
 
-  if a.size > 0 and b.size > 0 {
-    prove a[0] == b[0]
-    only_one_wins_a_tie(items, a[1..], b[1..])
-  }
+  if a.size > 0 and b.size > 0 { only_one_wins_a_tie(items, a[1..], b[1..]) }
 }
 
 proof fn same_loss(
@@ -85,7 +64,6 @@ proof fn same_blockers(
     are_blockers_in(changed, gap, picks, index, b, rooms)
   claim a == b
 
-  same_crowds(items, changed, gap, rooms, joined(picks, index))
   prove every pick in picks {
     blocks(items, gap, picks, index, pick, rooms) == blocks(changed, gap, picks, index, pick, rooms)
   }
@@ -107,8 +85,6 @@ proof fn same_rejections(
   claim are_same_rejections(a, b)
 
   timeline.same_in_time_order(items, a.map(each => each.item), b.map(each => each.item))
-  prove a.size == b.size
-  prove every at, each in a { each.item == b[at].item }
   prove every at, each in a {
     each.loss == b[at].loss and each.blockers() == b[at].blockers()
   } by {

@@ -34,14 +34,7 @@ pub proof fn report_remains(
     required_indexes(changed),
     required_indexes(items),
   )
-  prove every a: Int {
-    every b: Int {
-      required_clash(items, gap, a, b, rooms) == required_clash(changed, gap, a, b, rooms)
-    }
-  }
 
-  prove every group in report { is_clashing_group(changed, gap, group, rooms) }
-  prove every group in report { is_linked(changed, gap, group, rooms) }
   prove are_in_time_order(changed, report)
 }
 
@@ -102,8 +95,7 @@ proof fn group_is_in_both(
     0 <= g < a.size
   claim a[g].size > 0 and b.has(a[g])
 
-  prove is_clashing_group(items, gap, a[g], rooms)
-
+  // The group's first item clashes with something, so the other report names it too.
   first = a[g][0]
   prove any group in b { group.has(first) }
   prove every h, group in b {
@@ -121,12 +113,8 @@ proof fn same_groups_in_time_order(items: [Item], a: [List<Size>], b: [List<Size
   claim a == b
 
   if a.size > 0 {
-    prove b.size > 0 and a[0].size > 0 and b[0].size > 0
     prove a[0] == b[0] or comes_before(items, a[0][0], b[0][0])
     prove a[0] == b[0] or comes_before(items, b[0][0], a[0][0])
-    prove a[0] == b[0]
-    prove every g in 1..a.size { comes_before(items, a[0][0], a[g][0]) }
-    prove every g in 1..b.size { comes_before(items, b[0][0], b[g][0]) }
     same_groups_in_time_order(items, a[1..], b[1..])
   }
 }
