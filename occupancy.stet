@@ -28,7 +28,15 @@ pub fn Occupancy.lowest_free(self, time: Int) -> Size {
   proved require @low_used() < @low.size
   claim @until(result) <= time and every room in 0..result { @until(room) > time }
 
-  @low.find_where(free_from => free_from <= time) else panic("there are more picks than low rooms")
+  var room: Size = 0
+  while @low[room] > time {
+    invariant room < @low.size and every lower in 0..room { @low[lower] > time }
+    decreases @low.size - room
+
+    room += 1
+  }
+
+  room
 }
 
 pub fn Occupancy.book(edit self, room: Room, until: i128) {
