@@ -111,7 +111,7 @@ The picks are given their rooms in time order. Each gets the room that it prefer
 
 A preference for a room that doesn't exist counts as none, so you can try the same list with fewer rooms. A loser's preference has no effect. Preferences never change the picks, the total, a loss, a list of blockers or a failure.
 
-To keep bookings in place when you choose again, have each prefer the room that it was given. Nobody is then moved, unless a new item is picked. Rooms aren't held back for later picks, so a new pick may take a room that a later one prefers, and moving that one may move others.
+To keep bookings in place when you choose again, have each prefer the room that it was given. With the same gap and rooms, nobody is then moved unless a new item is picked. Rooms aren't held back for later picks, so a new pick may take a room that a later one prefers, and moving that one may move others.
 
 ## The call
 
