@@ -111,7 +111,7 @@ The picks are given their rooms in time order. Each gets the room that it prefer
 
 A preference for a room that doesn't exist counts as none, so you can try the same list with fewer rooms. A loser's preference has no effect. Preferences never change the picks, the total, a loss, a list of blockers or a failure.
 
-To keep bookings in place when you choose again, have each prefer the room that it was given. With the same gap and rooms, nobody is then moved unless a new item is picked. Rooms aren't held back for later picks, so a new pick may take a room that a later one prefers, and moving that one may move others.
+To keep bookings in place when you choose again, have each prefer the room that it was given. With the same times, gap and rooms, nobody is then moved unless something is picked that wasn't before. That can happen with no new request, since a cancellation may let a loser in. Rooms aren't held back for later picks, so the new pick may take a room that a later one prefers, even a required one, and moving that one may move others.
 
 ## The call
 
@@ -160,15 +160,17 @@ These are proved for every input and every number of rooms, given that the stand
 - Every pick has one of the rooms, and no room is ever double-booked, counting the gap.
 - Each pick has the room that it prefers, if that exists and it clashes with no earlier pick there. Otherwise it has the lowest room in which it clashes with no earlier one.
 - If every pick prefers a room that exists, and no two that clash prefer the same, they all get their rooms.
-- Two lists that differ only in their preferences have the same picks, total, losses and blockers, or else the same failure. Changing a loser's preference, or dropping one for a room that doesn't exist, changes no room either.
+- Preferences never change the picks, the total, a loss, a list of blockers or a failure.
+- A loser's preference has no effect on anyone's room. Nor does a preference for a room that doesn't exist.
 - The total is what the picks are worth, and no set that fits and has the required items is worth more.
-- If another such set is worth the same, the picks have the earliest item that the two don't share.
-- Every item that isn't picked is rejected once, in time order, and its blockers are exactly the picks that are in a crowd made of it and picks, in time order.
+- If another such set ties with the picks, the earliest item that's in just one of the two is a pick.
+- Every item that isn't picked is rejected once, in time order.
+- A loser's blockers are exactly the picks that it would be in a crowd with, if it were added to the picks. They're in time order too.
 - An item worth 0 or more is only rejected if a pick is in its way, and one worth less is only picked if it's required.
 - A rejected item's loss is what solving again with it required, in the same rooms, would show, and is `none` exactly when that would fail.
 - If a loser's value rises by less than its loss, it still loses, and its loss falls by that much. With just its loss it ties, and with any more it's picked. If its loss is `none`, no rise helps. This is about raising one item at a time, to a value that fits in an Int.
-- A call fails exactly when its input has one of the four faults above, and the fault that it names is real. If there are several, it names the first.
-- In a `:required_clash`, every two items in a crowd of required items share a group, and each item in a group is in such a crowd with another there. Those crowds link all of a group, so unrelated ones are kept apart. No item is named twice, and the groups and their items are in time order.
+- A call fails exactly when its input has one of the four faults above, and the fault that it names is real. If there are several, it names the first in that table.
+- A `:required_clash` names each item that's in a crowd of required items, once, and no other item. Two items share a group exactly when one such crowd has both, or a chain of those crowds links them. The groups and their items are in time order.
 - A call always ends, and never panics or overflows, though it could run out of memory. Nothing else that you can call in the package panics or hangs either.
 
 The proofs stop at what `choose` returns. They say nothing of time or memory, or of the demo. No rule depends on a check at run time: the bounds and overflow checks that remain in the code are proved never to fail.
