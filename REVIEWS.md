@@ -26,3 +26,24 @@ All of it went through callers that added the package by `stet add`.
 - 13 shapes of 5,000 and 10,000 items, for 2, 10 and 1,000 rooms. The slowest took 3.3 s and 14 s. README.md's 20,000 and 40,000 requests took 17 s and 77 s here.
 - A million picks that prefer low rooms, rooms near 10^17, or multiples of 2^32 or 2^43. Each took 0.5 to 0.7 s, as with no preferences.
 - In the 200 weeks above, nobody was moved unless a loser was let in.
+
+## 2027-01-07, a second review, at 7f3e0ab
+
+This one looked where the first didn't, and found no new bug. The code is the same, so the first one's bug and gaps are still open.
+
+### For the owner to decide
+Each of these follows the rules in README.md, and could still hurt a user. A *week* here is 100 drawn requests of 1 to 4 hours for three rooms, chosen once, and then again with each pick preferring the room that it got.
+1. **A cancellation can cost someone else their booking, even for no gain.** With one room, 9..11 and 11..13 are picked and 10..12 loses, each worth 20. Cancel 9..11, and have 11..13 prefer room 0. Then 10..12 wins the tie, and 11..13 is rejected. With fees by the hour, one cancellation turned another booking away in 256 of 1,000 weeks, and in 42 of those the total was no higher for it. README.md's advice on how "to keep bookings in place" warns that they may be moved, but not that they may be dropped. Making them required too prevents it.
+2. **Listing the same requests in another order changes who is booked.** Of two copies of 9..11 worth 20 for one room, the first in the list wins, even if the second won last time and prefers its room. With fees by the hour, shuffling the list turned a booking away in 950 of 1,000 weeks, and with drawn fees in 18. A caller that reads its requests in no fixed order would meet this.
+3. **Opening another room moves those who have one.** With one room, 2..6 worth 5 is picked and 0..4 worth 1 loses. With two, 0..4 takes room 0, and 2..6 is moved to the new room, though it prefers room 0. A fourth room moved someone in all 1,000 weeks. This bears on the first open question in NOTES.md.
+4. **A venue that's fully taken needs minutes to say so.** With two rooms, two copies of 0..40,000 worth 0 are required, and there's a request `i..i + 1` worth 5 for each `i` in `0..40,000`. None can win. That took 253 s, where README.md's 40,000 requests take a minute, and the same with one room and one required item took 5 ms. With 5,000 requests it took 3 s, which meets the target. Unlike the first review's year, this list doesn't fall into separate days, so try it on any fix for that.
+
+### What was tried
+All of it went through callers that added the package by `stet add`.
+- 2,000 drawn lists of 20 to 300 items for 1 to 20 rooms, against a new minimum-cost flow solver that solves again for each loser. They had many ties, empty spans, required items, preferences and values near the largest Int. Every pick, room, total and list of blockers agreed, as did 91,409 losses and 464 reports of a clash.
+- 300 of those lists gave the same output from a plain build, a release and `stet run --js`.
+- Choosing again with nothing changed, a loser removed, a pick's value raised or every pick required. In 2,000 weeks, nobody was moved or dropped.
+- Calls on several cores at once, and a rejection that's kept after its result is edited and dropped. Both gave the right answers.
+- A caller that `must not panic` can prove that picks, rooms, losers and blockers are safe indexes into its own lists.
+- Items, picks, rooms, totals and losses come back from JSON unchanged, as fields of a caller's record. A bare list of items, or a `Problem`, is refused at compile time.
+- 8 shapes of about 5,000 items, such as rising and falling fees, nested spans and every phrase of a text, for 2, 10 and 2,500 rooms. The slowest took 2.6 s. A million items for ten rooms took under 0.5 s if all fit, or if all are required and clash.
