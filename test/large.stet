@@ -10,15 +10,18 @@ const year_rooms = 10
 // A shape takes a second or two at most, so this leaves room for a slow machine.
 const time_limit = 30s
 
+// The owner asked for some shapes to take well under this.
+const short_limit = 10s
+
 fn verify(is_right: Bool, what: Str) {
   if not is_right { panic("wrong: {what}") }
 }
 
-fn run_in_time<E>(what: Str, shape: fn() fails E) fails E {
+fn run_in_time<E>(what: Str, shape: fn() fails E, limit: Duration = time_limit) fails E {
   started = Clock.monotonic()
   shape()
   taken = Clock.monotonic() - started
-  verify(taken <= time_limit, "{what} took {taken}")
+  verify(taken <= limit, "{what} took {taken}")
 }
 
 // Half the items are short picks, and each of the others is blocked by all of them.
@@ -131,6 +134,22 @@ fn high_rooms_are_preferred() {
   verify(choice.total == year_count and choice.rooms == expected, "the rooms")
 }
 
+// There are 200 requests a day, and none clashes with one on another day.
+fn a_year_of_separate_days() {
+  items = List.filled_by(365 * 200, i => {
+    (day, k) = (i / 200, i % 200)
+    start = 1440 * day + 480 + 30 * ((7 * k + day) % 24)
+    length = 30 * (1 + (5 * k + 3 * day) % 8)
+    Item { start, end: start + length, value: 1 + (37 * k + 11 * day) % 100 }
+  })
+
+  choice = choose(items, gap: 15, rooms: 30)
+  verify(choice.picks.size == 46_747 and choice.total == 3_046_588, "the picks")
+  losses = choice.rejected.filter_map(each => each.loss)
+  verify(losses.size == 26_253 and losses.sum() == 659_960, "the losses")
+  verify(choice.rejected.sum(each => each.blockers().size) == 1_201_982, "the blockers")
+}
+
 fn main() {
   run_in_time("many blockers", every_pick_blocks_every_loser)
   run_in_time("one large clash", all_are_required_and_clash)
@@ -142,4 +161,5 @@ fn main() {
   run_in_time("a year of ties", () => busy_year(_ => 1))
   run_in_time("rooms to spare", every_item_gets_its_own_room)
   run_in_time("high rooms", high_rooms_are_preferred)
+  run_in_time("separate days", a_year_of_separate_days, short_limit)
 }
