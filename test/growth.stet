@@ -1,0 +1,95 @@
+// Draws lists of many shapes, and fails if one takes far longer than the easier work that README.md
+// compares it to. Both are timed here, so a slow machine doesn't fail it.
+import bestspans { Choice, Item, Total, choose }
+import random
+
+// A step that's quadratic takes tens or hundreds of times too long at these sizes.
+const most_times_slower = 5
+const noise = 50ms
+
+// Other scripts run beside this one, so only the best of a few tries counts.
+const tries = 3
+
+fn time_of<E>(work: fn() fails E) -> Duration fails E {
+  started = Clock.monotonic()
+  work()
+  Clock.monotonic() - started
+}
+
+fn verify_as_quick<E>(what: Str, work: fn() fails E, yardstick: fn() fails E) fails E {
+  var times = List<Text>()
+  for _ in 0..tries {
+    (taken, expected) = (time_of(work), time_of(yardstick))
+    if taken <= expected * most_times_slower + noise { return }
+    times.push("{taken} against {expected}")
+  }
+
+  panic("{what} took {times.join(", ")}")
+}
+
+fn verify_same_answers(what: Str, a: [Answer], b: [Answer]) {
+  if a != b { panic("{what} changed an answer") }
+}
+
+// What an item is told: its room, or else its loss and how many picks block it.
+type Answer = room(Int) | loss(Total?, Size)
+
+fn answers(choice: Choice) -> List<Answer> {
+  var found = List<Answer>.filled(choice.picks.size + choice.rejected.size, :room(0))
+  for at, pick in choice.picks { found[pick] = :room(choice.rooms[at]) }
+  for each in choice.rejected { found[each.item] = :loss(each.loss, each.blockers().size) }
+  found
+}
+
+type Fees = drawn | by_length | equal | free | often_negative
+
+fn fee(edit rng: random.Rng, fees: Fees, length: Int) -> Int {
+  match fees {
+    :drawn => rng.below(100)
+    :by_length => length
+    :equal => 1
+    :free => 0
+    :often_negative => rng.below(100) - 50
+  }
+}
+
+const day_length = 100
+const gap = 1
+
+// A day's requests, which clash with none on another day. The first may be required.
+fn drawn_day(edit rng: random.Rng, day: Int, rooms: Int, fees: Fees) -> List<Item> {
+  List.filled_by(1 + rng.below(10 * rooms), k => {
+    start = day * day_length + rng.below(30)
+    length = rng.below(20)
+    Item {
+      start,
+      end: start + length,
+      value: fee(edit rng, fees, length),
+      is_required: k == 0 and rng.below(2) == 0,
+      preferred_room: if rng.below(2) == 0 { rng.below(rooms) } else { none },
+    }
+  })
+}
+
+fn parts_take_as_long_as_a_call_for_each(edit rng: random.Rng, rooms: Int, fees: Fees) {
+  what = "a list of days, for {rooms} rooms and {fees.name} fees,"
+  days = List.filled_by(4_000 / rooms, day => drawn_day(edit rng, day, rooms, fees))
+  items = days.flat_map(day => day)
+  verify_as_quick(
+    what,
+    () => { _ = choose(items, gap, rooms) },
+    () => {
+      for day in days { _ = choose(day, gap, rooms) }
+    },
+  )
+
+  day_by_day = days.flat_map(day => answers(choose(day, gap, rooms)))
+  verify_same_answers(what, answers(choose(items, gap, rooms)), day_by_day)
+}
+
+fn main() {
+  var rng = random.new(1)
+  for fees in Fees.all {
+    for rooms in [2, 5, 20] { parts_take_as_long_as_a_call_for_each(edit rng, rooms, fees) }
+  }
+}
