@@ -19,6 +19,7 @@ import ./crowds { covers, load, meet_where_busy, takes }
 import ./fitting { Crowd, fits, is_crowd, required_indexes, share_crowd }
 import ./occupancy { Occupancy }
 import ./packing { Packing }
+import ./parts
 import ./plans { Rival, is_feasible }
 import ./routes { Freedom, Route, Stop, gain, is_route }
 import ./timeline { clash, comes_before, is_in_time_order, is_sound, precedes }

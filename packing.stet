@@ -20,10 +20,7 @@ pub data Packing {
 
 pub fn best(stops: [Stop], rooms: Int) -> Packing {
   proved require leads_forward(stops), is_feasible(stops, rooms, crowds.required(stops))
-  claim is_feasible(stops, rooms, result.is_taken)
-  claim plans.is_most(stops, rooms, value(stops, result.is_taken))
-  claim wins_ties_before(stops, rooms, result.is_taken, stops.size)
-  claim are_losses(stops, rooms, result.is_taken, result.losses)
+  claim is_best_packing(stops, rooms, result.is_taken, result.losses)
 
   venue = Venue(stops, rooms)
   is_required = stops.map(stop => stop.freedom is :required)
@@ -117,6 +114,13 @@ fn losses(venue: Venue, plan: Plan, rents: [Gain]) -> List<Total?> {
 }
 
 // The claims above are written in terms of these definitions.
+
+pub spec fn is_best_packing(stops: [Stop], rooms: Int, is_taken: [Bool], found: [Total?]) -> Bool {
+  is_feasible(stops, rooms, is_taken)
+    and plans.is_most(stops, rooms, value(stops, is_taken))
+    and wins_ties_before(stops, rooms, is_taken, stops.size)
+    and are_losses(stops, rooms, is_taken, found)
+}
 
 // Whether, against each feasible set that's worth as much, any of the first `count` stops that only
 // that set has comes after one that only `is_taken` has.
