@@ -71,7 +71,38 @@ test "a preferred room isn't free until the gap is over" {
   expect choose(items, gap: each(1, Int.max_value()), rooms: 2).rooms == [1, 0]
 }
 
-test "an earlier pick that prefers none keeps its room, and the moved pick may move another" {
+test "an earlier pick that prefers none leaves a room for one that prefers it" {
   items = [span(0, 4, 1), prefers(0, span(1, 5, 1)), prefers(1, span(4, 6, 1))]
-  expect choose(items, rooms: 3).rooms == [0, 1, 0]
+  expect choose(items, rooms: 3).rooms == [1, 0, 1]
+}
+
+test "opening another room doesn't move a booking" {
+  choice = choose([prefers(0, span(2, 6, 5)), span(0, 4, 1)], rooms: 2)
+  expect choice.picks == [1, 0] and choice.rooms == [1, 0] and choice.total == 6
+}
+
+test "a loser that a cancellation lets in takes the room that nobody wants" {
+  choice = choose([prefers(0, span(3, 7, 2)), prefers(0, span(2, 3, 1)), span(1, 5, 2)], rooms: 2)
+  expect choice.picks == [2, 1, 0] and choice.rooms == [1, 0, 0] and choice.total == 5
+}
+
+test "one move doesn't make three" {
+  items = List.filled_by(4, i => prefers([0, 0, 1, 2][i], span(i, i + 4, 1)))
+  choice = choose(items, rooms: 10)
+  expect choice.picks == [0, 1, 2, 3] and choice.rooms == [0, 3, 1, 2]
+}
+
+test "if every free room is wanted, a pick has the lowest, and keeps it" {
+  choice = choose([span(0, 10, 1), prefers(0, span(1, 3, 1)), prefers(1, span(5, 7, 1))], rooms: 2)
+  expect choice.picks == [0, 1, 2] and choice.rooms == [0, 1, 1]
+}
+
+test "a room is only left for a pick that clashes, counting the gap" {
+  items = [span(0, 4, 1), prefers(0, span(4, 6, 1))]
+  touching = choose(items, rooms: 2)
+  expect touching.picks == [0, 1] and touching.rooms == [0, 0]
+  clashing = choose(items, gap: 1, rooms: 2)
+  expect clashing.picks == [0, 1] and clashing.rooms == [1, 0]
+  losing = choose([items[0], prefers(0, span(4, 6, -1))], gap: 1, rooms: 2)
+  expect losing.picks == [0] and losing.rooms == [0] and losers(losing) == [(1, [], 1)]
 }
