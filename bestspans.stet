@@ -143,6 +143,23 @@ pub fn choose(items: [Item], gap: Int = 0, rooms: Int = 1) -> Choice fails Probl
     }
   }
 
+  // Nobody loses their room to a pick that didn't ask for it, unless each room was either in use
+  // when that pick arrived, or asked for by someone who arrives before it has cleared out.
+  claim if succeeds {
+    every at, pick in result.picks {
+      item = items[pick]
+      later = result.picks[at + 1..]
+      if item.preferred_room != result.rooms[at]
+          and is_asked_for(items, later, result.rooms[at], item.end + gap) {
+        every room in 0..rooms {
+          is_asked_for(items, later, room, item.end + gap) or any k in 0..at {
+            result.rooms[k] == room and item.start - items[result.picks[k]].end < gap
+          }
+        }
+      }
+    }
+  }
+
   claim if succeeds { are_the_rest(items, result.picks, result.rejected) }
   claim if succeeds {
     every rejection in result.rejected {
@@ -313,8 +330,8 @@ pub spec fn has_first_difference(items: [Item], set: [Int], other: [Int]) -> Boo
   }
 }
 
-// Whether each pick is `given` the room that it prefers, if that exists and it clashes with no
-// earlier pick there, and otherwise the lowest room in which it clashes with none.
+// Whether each pick is `given` the room that it prefers if that's free, or else the lowest spare
+// room, or else the lowest free one.
 pub spec fn are_right_rooms(
   items: [Item],
   gap: Int,
@@ -339,6 +356,9 @@ pub spec fn has_right_room(
   if preference(items, picks[at], rooms) is some(room)
       and is_free(items, gap, picks, given, at, room) {
     given[at] == room
+  } else if any room in 0..rooms { is_spare(items, gap, picks, given, at, room, rooms) } {
+    is_spare(items, gap, picks, given, at, given[at], rooms)
+      and every room in 0..given[at] { not is_spare(items, gap, picks, given, at, room, rooms) }
   } else {
     has_lowest_room(items, gap, picks, given, at)
   }
@@ -366,6 +386,35 @@ pub spec fn is_free(
 
   every k in 0..at {
     given[k] != room or not picks_clash(items, gap, picks, k, at)
+  }
+}
+
+// Whether the room is free for `picks[at]`, and no later pick that clashes with it prefers it.
+pub spec fn is_spare(
+  items: [Item],
+  gap: Int,
+  picks: [Size],
+  given: [Int],
+  at: Int,
+  room: Int,
+  rooms: Int,
+) -> Bool {
+  require 0 <= at <= given.size
+
+  is_free(items, gap, picks, given, at, room) and every later in at + 1..picks.size {
+    if preference(items, picks[later], rooms) is some(preferred) and preferred == room {
+      not picks_clash(items, gap, picks, at, later)
+    }
+  }
+}
+
+// Whether an item in `set` prefers the room, and starts before `time`.
+pub spec fn is_asked_for(items: [Item], set: [Size], room: Int, time: Int) -> Bool {
+  any index in set {
+    items.get(index) is some(item)
+      and item.start < time
+      and item.preferred_room is some(preferred)
+      and preferred == room
   }
 }
 

@@ -41,15 +41,16 @@ fn crowds(items: [Item], gap: Int, rooms: Int, pool: [Size]) -> List<List<Size>>
 
 fn rooms_for(items: [Item], gap: Int, rooms: Int, picks: [Size]) -> List<Int> {
   var given = List<Int>()
-  for pick in picks {
-    var in_use = Set<Int>(), lowest = 0
-    for at, other_room in given {
-      if clash(items[pick], items[picks[at]], gap) { in_use.add(other_room) }
+  for at, pick in picks {
+    var free = List.filled_by(rooms, room => Int(room))
+    for k, taken in given {
+      if clash(items[pick], items[picks[k]], gap) { free.retain(room => room != taken) }
     }
 
-    while in_use.has(lowest) { lowest += 1 }
-    wanted = items[pick].preferred_room else lowest
-    given.push(if wanted < 0 or wanted >= rooms or in_use.has(wanted) { lowest } else { wanted })
+    rivals = picks[at + 1..].filter(later => clash(items[pick], items[later], gap))
+    own = free.filter(room => items[pick].preferred_room == room)
+    unwanted = free.filter(room => rivals.all(rival => items[rival].preferred_room != room))
+    given.push((own + unwanted + free)[0])
   }
 
   given
