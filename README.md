@@ -107,11 +107,19 @@ That prints:
     Yoga gets room 0
     Chess is moved to room 1
 
-The picks are given their rooms in time order. Each gets the room that it prefers, even if lower ones stand empty, unless it clashes with an earlier pick there. If it does, or if it prefers none, it gets the lowest room in which it clashes with no earlier pick.
+The picks are given their rooms in time order. A room is *free* for a pick if it exists and the pick clashes with no earlier pick there. Each pick gets:
+
+1. the room that it prefers, if that's free, even if lower ones stand empty;
+2. otherwise the lowest free room that isn't preferred by any later pick that clashes with it;
+3. otherwise the lowest free room.
+
+A later pick's preference counts whether or not it's met in the end. An earlier pick keeps its room, even if a later one that prefers it is required.
+
+This rule won't always move the fewest bookings. With two rooms, say that 0..2 and 1..4 prefer none, and 3..5 prefers room 1. They get rooms 0, 1 and 0, though with 1, 0 and 1 nobody would be moved.
 
 A preference for a room that doesn't exist counts as none, so you can try the same list with fewer rooms. A loser's preference has no effect. Preferences never change the picks, the total, a loss, a list of blockers or a failure.
 
-To keep bookings in place when you choose again, have each prefer the room that it was given. With the same times, gap and rooms, nobody is then moved unless something is picked that wasn't before. That can happen with no new request, since a cancellation may let a loser in. Rooms aren't held back for later picks, so the new pick may take a room that a later one prefers, even a required one, and moving that one may move others.
+To keep bookings in place when you choose again, have each prefer the room that it was given. With the same times, gap and rooms, nobody is then moved unless something is picked that wasn't before. That can happen with no new request, since a cancellation may let a loser in. If every free room is wanted, the new pick takes one that a later pick prefers, even a required one, and moving that one may move others. So may a new pick that prefers the room itself.
 
 ## The call
 
@@ -124,7 +132,7 @@ Rooms are alike, and are numbered from 0. A pick keeps one room for its whole sp
 | In the result | What it is |
 |-|-|
 | `choice.picks` | The most valuable set that fits and has every required item, in time order. |
-| `choice.rooms` | The room of each pick, so `picks[at]` is in `rooms[at]`. Each has its preferred room if that's free, and otherwise the lowest that is. A `Room` is an Int from 0 up, and can be too large for a `Size`. |
+| `choice.rooms` | The room of each pick, so `picks[at]` is in `rooms[at]`. They're given out by the rule under [Preferred rooms](#preferred-rooms). A `Room` is an Int from 0 up, and can be too large for a `Size`. |
 | `choice.total` | What the picks are worth. Totals and losses are i128s, so they can't overflow. |
 | `choice.rejected` | A `Rejection` for each other item, in time order. |
 | `rejection.item` | The item's index. |

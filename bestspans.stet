@@ -14,15 +14,17 @@ must be proved
 
 part several, lemmas/sets, lemmas/several
 
+import ./allotting
 import ./clashes { is_clash_report, required_clash }
 import ./crowds { covers, load, meet_where_busy, takes }
 import ./fitting { Crowd, fits, is_crowd, required_indexes, share_crowd }
-import ./occupancy { Occupancy }
+import ./occupancy
 import ./packing { Packing }
 import ./parts
 import ./plans { Rival, is_feasible }
 import ./routes { Freedom, Route, Stop, gain, is_route }
 import ./timeline { clash, comes_before, is_in_time_order, is_sound, precedes }
+import ./wishes { Stay }
 
 // A span from `start` up to, but not including, `end`, and its `value`. Set `is_required` if it
 // must be picked. If it's picked, it gets its `preferred_room`, unless there's no such room or an

@@ -132,31 +132,18 @@ fn crowded_out(
   rejected
 }
 
-// Gives each pick the room that it prefers, if that exists and it clashes with no earlier pick
-// there. Otherwise it gets the lowest room in which it clashes with none.
 fn give_rooms(items: [Item], picks: [Size], gap: Int, rooms: Int) -> List<Room> {
   proved require is_sound(items, gap), is_in_time_order(items, picks)
   claim are_right_rooms(items, gap, picks, result, rooms)
 
-  var given = List<Room>(), booked = Occupancy.new(picks.size)
-  for at, pick in picks {
-    invariant given.size == at
-      and every k in 0..at { has_right_room(items, gap, picks, given, k, rooms) }
-    invariant booked.low.size == picks.size and booked.low_used() <= at
-    invariant is_booked_for(booked, items, gap, picks, given)
+  stops = stops_for(items, picks, gap)
+  stays = List.filled_by(picks.size, at => {
+    Stay { next: stops[at].next, preferred: existing(items[picks[at]].preferred_room, rooms) }
+  })
 
-    item = items[pick]
-    room = if item.preferred_room is some(preferred)
-        and 0 <= preferred < rooms
-        and booked.free_from(preferred) <= item.start {
-      preferred
-    } else {
-      booked.lowest_free(item.start)
-    }
+  allotting.allot(stays, rooms)
+}
 
-    given.push(room)
-    booked.book(room, i128(item.end) + gap)
-  }
-
-  given
+fn existing(room: Int?, rooms: Int) -> Room? {
+  if room is some(number) and 0 <= number < rooms { number } else { none }
 }

@@ -442,23 +442,6 @@ proof fn blocking_stops_are_blockers(
   timeline.same_in_time_order(items, blockers, expected)
 }
 
-// Whether each room is booked until the picks that were `given` it have all cleared out.
-spec fn is_booked_for(
-  booked: Occupancy,
-  items: [Item],
-  gap: Int,
-  picks: [Size],
-  given: [Int],
-) -> Bool {
-  require is_in_time_order(items, picks), given.size <= picks.size
-
-  (every k, room in given { items[picks[k]].end + gap <= booked.until(room) }) and every room: Int {
-    booked.until(room) == occupancy.earliest or any k in 0..given.size {
-      given[k] == room and items[picks[k]].end + gap == booked.until(room)
-    }
-  }
-}
-
 // A preferred room exists. Below any other, each room has an earlier pick that clashes with this
 // one, and those all clash with each other.
 proof fn there_are_rooms_enough(

@@ -106,3 +106,13 @@ test "a room is only left for a pick that clashes, counting the gap" {
   losing = choose([items[0], prefers(0, span(4, 6, -1))], gap: 1, rooms: 2)
   expect losing.picks == [0] and losing.rooms == [0] and losers(losing) == [(1, [], 1)]
 }
+
+test "a room is left for a later pick, even if that one doesn't get it in the end" {
+  items = [span(0, 9, 1), span(1, 9, 1), prefers(0, span(2, 3, 1)), prefers(1, span(4, 5, 1))]
+  expect choose(items, rooms: 3).rooms == [2, 0, 1, 1]
+}
+
+test "the rule doesn't always move the fewest bookings" {
+  items = [span(0, 2, 1), span(1, 4, 1), prefers(1, span(3, 5, 1))]
+  expect choose(items, rooms: 2).rooms == [0, 1, 0]
+}
