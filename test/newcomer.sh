@@ -49,6 +49,10 @@ check_example() {
   diff promised.txt printed.txt
 }
 
+# The advice on choosing again keeps a promised booking, though a loser would win a tie with it.
+check_example 4
+grep -qx 'Choir keeps room 0' printed.txt || fail "the advice loses a booking:" printed.txt
+
 # The first example goes last, since the checks below vary it.
 check_example 3
 check_example 2

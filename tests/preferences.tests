@@ -116,3 +116,15 @@ test "the rule doesn't always move the fewest bookings" {
   items = [span(0, 2, 1), span(1, 4, 1), prefers(1, span(3, 5, 1))]
   expect choose(items, rooms: 2).rooms == [0, 1, 0]
 }
+
+test "a preference doesn't keep a booking after a cancellation, but requiring it does" {
+  items = [span(9, 11, 20), span(11, 13, 20), span(10, 12, 20)]
+  expect choose(items).picks == [0, 1]
+  expect losers(choose([prefers(0, items[1]), items[2]])) == [(0, [1], 0)]
+  expect choose([prefers(0, required(11, 13, 20)), items[2]]).picks == [0]
+}
+
+test "of two requests that tie for the same span, the one that's listed first wins" {
+  items = [prefers(0, span(9, 11, 20)), span(9, 11, 20)]
+  expect choose(items).picks == [0] and choose(items.reversed()).picks == [0]
+}
