@@ -166,6 +166,25 @@ test "in longer lists, with more rooms, preferences change the rooms and nothing
   expect losers(after) == losers(before)
 }
 
+test "promised bookings survive cancellations, new requests and any order, if they're required" {
+  rooms = each(1, 2, 3)
+  for seed in 0..300 {
+    var rng = random.new(u64(seed)), items = crowded_items(u64(seed), 20, 1_000_000, rooms)
+    gap = seed % 3
+    first = choose(items, gap, rooms)
+    for at, pick in first.picks {
+      items[pick].is_required = true
+      items[pick].preferred_room = first.rooms[at]
+    }
+
+    items.retain(_ => rng.below(5) > 0)
+    items += crowded_items(~u64(seed), seed % 10, 1_000_000, rooms)
+    rng.shuffle(edit items)
+    second = choose(items, gap, rooms)
+    for index, item in items { expect second.picks.has(index) or not item.is_required }
+  }
+}
+
 test "it agrees with the model on numbers of any size" (drawn: List<Item>, gap: Int) {
   rooms = each(1, 2, 3)
   items = drawn.first_items(8)
