@@ -119,7 +119,44 @@ This rule won't always move the fewest bookings. With two rooms, say that 0..2 a
 
 A preference for a room that doesn't exist counts as none, so you can try the same list with fewer rooms. A loser's preference has no effect. Preferences never change the picks, the total, a loss, a list of blockers or a failure.
 
-To keep bookings in place when you choose again, have each prefer the room that it was given. With the same times, gap and rooms, nobody is then moved unless something is picked that wasn't before. That can happen with no new request, since a cancellation may let a loser in. If every free room is wanted, the new pick takes one that a later pick prefers, even a required one, and moving that one may move others. So may a new pick that prefers the room itself.
+## Choosing again
+
+**A preference doesn't keep a booking.** It only says which room an item would like if it's picked. When you choose again, a cancellation may let a loser in, and that may push out a booking that you'd promised. So make each promised booking required too:
+
+```stet
+import local/bestspans { Item, choose }
+
+fn main() {
+  names = ["Yoga", "Choir", "Chess"]
+  var items = [
+    Item { start: 9, end: 11, value: 20 },
+    Item { start: 11, end: 13, value: 20 },
+    Item { start: 10, end: 12, value: 20 },
+  ]
+
+  promised = choose(items)
+  for at, pick in promised.picks {
+    items[pick].is_required = true
+    items[pick].preferred_room = promised.rooms[at]
+  }
+
+  // Yoga is cancelled.
+  choice = choose(items[1..])
+  for at, pick in choice.picks {
+    Console.print("{names[1..][pick]} keeps room {choice.rooms[at]}")
+  }
+}
+```
+
+That prints:
+
+    Choir keeps room 0
+
+If the choir only preferred its room, chess would win the tie, and the choir would be rejected.
+
+Being required keeps a booking, but not always its room. If each prefers the room that it was given, then with the same times, gap and rooms, nobody is moved unless something is picked that wasn't before. A new pick can take a room that a later booking prefers, if it prefers that room too, or if every free room is wanted. Moving that booking may then move others.
+
+**Listing the same requests in another order can change who wins a tie,** since of two with the same start and end, the one that's listed first counts as the earlier. So list them in a fixed order, such as by when they were made.
 
 ## The call
 
@@ -139,7 +176,7 @@ Rooms are alike, and are numbered from 0. A pick keeps one room for its whole sp
 | `rejection.blockers()` | The picks that are in some crowd made of it and picks, in time order. With one room, those are the picks that clash with it. |
 | `rejection.loss` | How far the total would fall if it were required, with every pick free to change room. With that much more value it would tie, and with any more it would win, if no other item changed. It's `none` if the item and the required ones don't fit together. |
 
-If two sets tie, the one with the earliest item that they don't share wins. So an item worth 0 is picked if it fits. An item worth less than 0 is only picked if it's required, and may be rejected with no blockers.
+If two sets tie, the one with the earliest item that they don't share wins. That's by time order, so it can depend on the order of your list. It also means that an item worth 0 is picked if it fits. An item worth less than 0 is only picked if it's required, and may be rejected with no blockers.
 
 | It fails with | When |
 |-|-|

@@ -28,7 +28,7 @@ import ./wishes { Stay }
 
 // A span from `start` up to, but not including, `end`, and its `value`. Set `is_required` if it
 // must be picked. If it's picked, it gets its `preferred_room`, unless there's no such room or an
-// earlier pick is still using it.
+// earlier pick is still using it. A preference doesn't help it to be picked.
 pub type Item = timeline.Item
 
 // A room's number, which is any Int from 0 up.
