@@ -150,6 +150,15 @@ fn a_year_of_separate_days() {
   verify(choice.rejected.sum(each => each.blockers().size) == 1_201_982, "the blockers")
 }
 
+fn a_venue_is_fully_taken() {
+  held = Item { start: 0, end: 40_000, value: 0, is_required: true }
+  requests = List.filled_by(40_000, i => Item { start: i, end: i + 1, value: 5 })
+  choice = choose(List.filled(2, held) + requests, rooms: 2)
+  verify(choice.picks == [0, 1] and choice.rooms == [0, 1] and choice.total == 0, "the picks")
+  verify(choice.rejected.size == 40_000, "every request loses")
+  verify(choice.rejected.all(each => each.loss is none and each.blockers() == [0, 1]), "the losers")
+}
+
 fn main() {
   run_in_time("many blockers", every_pick_blocks_every_loser)
   run_in_time("one large clash", all_are_required_and_clash)
@@ -162,4 +171,5 @@ fn main() {
   run_in_time("rooms to spare", every_item_gets_its_own_room)
   run_in_time("high rooms", high_rooms_are_preferred)
   run_in_time("separate days", a_year_of_separate_days, short_limit)
+  run_in_time("fully taken", a_venue_is_fully_taken, short_limit)
 }
