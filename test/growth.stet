@@ -87,9 +87,56 @@ fn parts_take_as_long_as_a_call_for_each(edit rng: random.Rng, rooms: Int, fees:
   verify_same_answers(what, answers(choose(items, gap, rooms)), day_by_day)
 }
 
+// Required items take every room each night, so no request that reaches a night can be picked.
+fn refusals_cost_as_much_as_with_one_room(edit rng: random.Rng, rooms: Int, day_count: Size) {
+  what = "refusing requests, for {rooms} rooms and {day_count} days,"
+  var others = List<Item>(), nights = List<Item>()
+  for day in 0..day_count {
+    night = Item {
+      start: day * day_length + 60,
+      end: day * day_length + 90,
+      value: 0,
+      is_required: true,
+    }
+
+    others += drawn_day(edit rng, day, rooms, :drawn) + List.filled(rooms, night)
+    nights.push(night)
+  }
+
+  // Many of these reach the next day, so that the list doesn't fall into parts.
+  refused = List.filled_by(100_000, _ => {
+    night = nights[rng.below(day_count)]
+    Item {
+      start: night.start - rng.below(60),
+      end: night.end + rng.below(60),
+      value: rng.below(100),
+    }
+  })
+
+  (items, for_one_room) = (others + refused, nights + refused)
+  verify_as_quick(
+    what,
+    () => { _ = choose(items, gap, rooms) },
+    () => {
+      _ = choose(others, gap, rooms)
+      _ = choose(for_one_room, gap)
+    },
+  )
+
+  all = answers(choose(items, gap, rooms))
+  verify_same_answers(what, all[..others.size], answers(choose(others, gap, rooms)))
+  if not all[others.size..].all(answer => answer is :loss(none, _)) { panic("{what} let one in") }
+}
+
 fn main() {
   var rng = random.new(1)
   for fees in Fees.all {
     for rooms in [2, 5, 20] { parts_take_as_long_as_a_call_for_each(edit rng, rooms, fees) }
+  }
+
+  for day_count in [Size(1), 30, 500] {
+    for rooms in [2, 5] {
+      refusals_cost_as_much_as_with_one_room(edit rng, rooms, day_count)
+    }
   }
 }
