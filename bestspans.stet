@@ -16,11 +16,11 @@ part several, lemmas/sets, lemmas/several
 
 import ./allotting
 import ./clashes { is_clash_report, required_clash }
+import ./contenders
 import ./crowds { covers, load, meet_where_busy, takes }
 import ./fitting { Crowd, fits, is_crowd, required_indexes, share_crowd }
 import ./occupancy
 import ./packing { Packing }
-import ./parts
 import ./plans { Rival, is_feasible }
 import ./routes { Freedom, Route, Stop, gain, is_route }
 import ./timeline { clash, comes_before, is_in_time_order, is_sound, precedes }

@@ -49,6 +49,15 @@ pub fn cut_to_crowds(stops: [Stop], rooms: Int) -> List<Item> {
   })
 }
 
+// Returns whether each stop is required, or would fit if it were added to those that are.
+pub fn fit_with_required(stops: [Stop], rooms: Int) -> List<Bool> {
+  proved require leads_forward(stops), rooms >= 1
+
+  is_required = stops.map(stop => stop.freedom is :required)
+  ends = busy_ends(stops, is_required, rooms - 1)
+  List.filled_by(stops.size, at => is_required[at] or ends[at] == at)
+}
+
 // Returns, for each stop that isn't taken, the taken ones that it would be in a crowd with.
 pub fn blockers(stops: [Stop], is_taken: [Bool], rooms: Int) -> List<List<Size>> {
   proved require leads_forward(stops), is_taken.size == stops.size, rooms >= 1
@@ -58,6 +67,7 @@ pub fn blockers(stops: [Stop], is_taken: [Bool], rooms: Int) -> List<List<Size>>
   }
 
   ends = busy_ends(stops, is_taken, rooms - 1)
+  next_blocker = next_marked(List.filled_by(stops.size, at => is_taken[at] and at < ends[at]))
   var found = List<List<Size>>(), earlier = List<Size>()
   for at, end in ends {
     invariant found.size == at
@@ -76,19 +86,44 @@ pub fn blockers(stops: [Stop], is_taken: [Bool], rooms: Int) -> List<List<Size>>
       continue
     }
 
-    earlier.retain(other => at < ends[other])
+    // Only a stop that's blocked looks at any others, and then it goes straight to its blockers.
+    if at < end { earlier.retain(other => at < ends[other]) }
     var blocking: List<Size> = if at < end { earlier } else { [] }
-    for later in at..end {
-      invariant is_rising(blocking) and every other in blocking { other < later }
+    var later = next_blocker[at]
+    while later < end {
+      invariant at <= later <= stops.size
+        and (later == stops.size or (is_taken[later] and later < ends[later]))
+      invariant is_rising(blocking) and every other in blocking { other < min(later, end) }
       invariant every other in 0..later {
         blocking.has(other) == (is_taken[other] and max(at, other) < min(end, ends[other]))
       }
 
-      if is_taken[later] and later < ends[later] { blocking.push(later) }
+      decreases stops.size - later
+
+      blocking.push(later)
+      later = next_blocker[later + 1]
     }
 
     proof ends_give_blocking(stops, is_taken, rooms, ends, at, blocking)
     found.push(blocking)
+  }
+
+  found
+}
+
+// Returns the first marked position from each one on, including the end. If there's none, that's
+// the end.
+fn next_marked(is_marked: [Bool]) -> List<Size> {
+  claim result.size == is_marked.size + 1
+  claim every at, next in result {
+    at <= next <= is_marked.size
+      and (next == is_marked.size or is_marked[next])
+      and every skipped in at..next { not is_marked[skipped] }
+  }
+
+  var found = List<Size>.filled(is_marked.size + 1, is_marked.size)
+  for at, marked in reverse is_marked {
+    found[at] = if marked { at } else { found[at + 1] }
   }
 
   found

@@ -31,7 +31,7 @@ fn choose_for_several(items: [Item], order: [Size], gap: Int, rooms: Int) -> Cho
     required_indexes(items),
     crowds.required(stops),
   )
-  best = parts.best(stops, rooms)
+  best = contenders.best(stops, rooms)
   (picks, total) = picks_and_total(order, stops, best.is_taken)
   proof packing_is_best(items, order, gap, stops, rooms, best.is_taken, picks)
 
