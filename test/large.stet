@@ -116,10 +116,10 @@ fn busy_year(value_of: fn(Int) -> Int) {
   verify(loser.loss == choice.total - choose(items, gap: 15, rooms: year_rooms).total, "the loss")
 }
 
-fn every_item_gets_its_own_room() {
-  items = List.filled(year_count, Item { start: 0, end: 1, value: 1 })
-  choice = choose(items, rooms: Int.max_value())
-  verify(choice.total == year_count and choice.rooms == choice.picks, "the rooms")
+fn every_item_gets_its_own_room(rooms: Int) {
+  choice = choose(List.filled(40_000, Item { start: 0, end: 1, value: 1 }), rooms: rooms)
+  verify(choice.picks == List.filled_by(40_000, i => i) and choice.total == 40_000, "the picks")
+  verify(choice.rooms == choice.picks, "the rooms")
 }
 
 // Half the items prefer high rooms that are far apart, and the others fill the lowest.
@@ -168,8 +168,10 @@ fn main() {
   run_in_time("a year of mixed fees", () => busy_year(length => length * 7919 % 1000))
   run_in_time("a year of fees by the minute", () => busy_year(length => length))
   run_in_time("a year of ties", () => busy_year(_ => 1))
-  run_in_time("rooms to spare", every_item_gets_its_own_room)
   run_in_time("high rooms", high_rooms_are_preferred)
   run_in_time("separate days", a_year_of_separate_days, short_limit)
   run_in_time("fully taken", a_venue_is_fully_taken, short_limit)
+  for rooms in [40_000, 1_000_000_000_000_000_000, Int.max_value()] {
+    run_in_time("all at once", () => every_item_gets_its_own_room(rooms), short_limit)
+  }
 }
