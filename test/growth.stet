@@ -128,6 +128,47 @@ fn refusals_cost_as_much_as_with_one_room(edit rng: random.Rng, rooms: Int, day_
   if not all[others.size..].all(answer => answer is :loss(none, _)) { panic("{what} let one in") }
 }
 
+type Shape = at_once | nested | staggered | scattered | chained
+type Taste = indifferent | same_room | drawn_rooms | high_rooms | later_half_wants_low
+
+fn shaped_items(edit rng: random.Rng, count: Size, shape: Shape, taste: Taste) -> List<Item> {
+  List.filled_by(count, i => {
+    (start, length) = match shape {
+      :at_once => (0, 1)
+      :nested => (i, 2 * (count - i))
+      :staggered => (i, count / 4)
+      :scattered => (rng.below(count), rng.below(count))
+      :chained => (i, 2)
+    }
+
+    preferred_room: Int? = match taste {
+      :indifferent => none
+      :same_room => 0
+      :drawn_rooms => rng.below(count) - count / 2
+      :high_rooms => rng.below(count) << 43
+      :later_half_wants_low => i - count / 2
+    }
+
+    Item { start, end: start + length, value: i % 3, is_required: i % 7 == 0, preferred_room }
+  })
+}
+
+fn time_is_near_linear_if_nothing_loses(edit rng: random.Rng, shape: Shape, taste: Taste) {
+  short = shaped_items(edit rng, 1_000, shape, taste)
+  long = shaped_items(edit rng, 100_000, shape, taste)
+  verify_as_quick(
+    "a list that's {shape.name} and {taste.name}",
+    () => pick_all(long),
+    () => {
+      for _ in 0..long.size / short.size { pick_all(short) }
+    },
+  )
+}
+
+fn pick_all(items: [Item]) {
+  if choose(items, rooms: Int.max_value()).picks.size != items.size { panic("an item lost") }
+}
+
 fn main() {
   var rng = random.new(1)
   for fees in Fees.all {
@@ -138,5 +179,9 @@ fn main() {
     for rooms in [2, 5] {
       refusals_cost_as_much_as_with_one_room(edit rng, rooms, day_count)
     }
+  }
+
+  for shape in Shape.all {
+    for taste in Taste.all { time_is_near_linear_if_nothing_loses(edit rng, shape, taste) }
   }
 }
