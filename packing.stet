@@ -15,10 +15,34 @@ import ./searches { Search, no_limit }
 
 pub data Packing {
   is_taken: List<Bool>,
-  losses: List<Total?>,  // This is none for a stop that doesn't fit with the required ones.
+
+  // This is none for a stop that doesn't fit with the required ones, and means nothing for one
+  // that's taken.
+  losses: List<Total?>,
 }
 
 pub fn best(stops: [Stop], rooms: Int) -> Packing {
+  proved require leads_forward(stops), is_feasible(stops, rooms, crowds.required(stops))
+  claim is_best_packing(stops, rooms, result.is_taken, result.losses)
+
+  if crowds.loads(stops, List.filled(stops.size, true)).all(covering => covering <= rooms) {
+    best_if_all_fit(stops, rooms)
+  } else {
+    best_by_offers(stops, rooms)
+  }
+}
+
+// No stop is in another's way, so only one that's a cost is left out.
+fn best_if_all_fit(stops: [Stop], rooms: Int) -> Packing {
+  claim is_best_packing(stops, rooms, result.is_taken, result.losses)
+
+  Packing {
+    is_taken: stops.map(stop => stop.value >= 0 or stop.freedom is :required),
+    losses: List<Total?>.filled_by(stops.size, at => -i128(stops[at].value)),
+  }
+}
+
+fn best_by_offers(stops: [Stop], rooms: Int) -> Packing {
   proved require leads_forward(stops), is_feasible(stops, rooms, crowds.required(stops))
   claim is_best_packing(stops, rooms, result.is_taken, result.losses)
 

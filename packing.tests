@@ -16,3 +16,8 @@ test "required stops stay at any cost, and one that can't join them has no loss"
   packing = best(row([(3, 99), (3, -5), (3, -5)], required: [1, 2]), 2)
   expect packing.is_taken == [false, true, true] and packing.losses[0] is none
 }
+
+test "if all the stops fit, only an optional one that's a cost is left out" {
+  packing = best(row([(4, 0), (4, -5), (4, Int.min_value()), (4, 7)], required: [1]), 4)
+  expect packing.is_taken == [true, true, false, true] and packing.losses[2] == i128(1) << 63
+}
