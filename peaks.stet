@@ -10,6 +10,11 @@ pub fn Peaks.new(take numbers: List<Int>) -> Peaks {
 
   var levels: List<List<Int>> = [numbers]
   while levels[levels.size - 1].size > 1 {
+    invariant levels.size > 0 and levels[0] == old numbers
+    invariant every k in 1..levels.size {
+      levels[k].size == (levels[k - 1].size + 1) / 2 and is_above(levels[k], levels[k - 1])
+    }
+
     decreases levels[levels.size - 1].size
 
     top = levels[levels.size - 1]
@@ -27,6 +32,17 @@ pub fn Peaks.set(edit self, at: Size, number: Int) {
   @levels[0][at] = number
   var place = at
   for k in 1..@levels.size {
+    // Only the peak above `place` can be out of date.
+    invariant has_levels(@levels)
+      and @levels.size == old @levels.size
+      and 0 <= place < @levels[k - 1].size
+    invariant @levels[0] == (old @levels)[0].with_item_at(at, number)
+    invariant every j in 1..@levels.size {
+      every pair, each in @levels[j] {
+        (j == k and pair == place / 2) or is_peak(each, @levels[j - 1], pair)
+      }
+    }
+
     place /= 2
     peak = higher_of(@levels[k - 1], place)
     if @levels[k][place] == peak { return }
@@ -39,7 +55,13 @@ pub fn Peaks.first_at_least(self, least: Int) -> Size {
   claim is_first_at_least(@numbers(), least, result)
 
   var place: Size = 0
-  for level in reverse @levels {
+  for k, level in reverse @levels {
+    invariant if k == @levels.size {
+      place == 0
+    } else {
+      is_first_at_least(@levels[k], least, place)
+    }
+
     place = min(2 * place, level.size)
     if place < level.size and level[place] < least { place += 1 }
   }

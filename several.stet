@@ -136,12 +136,23 @@ fn give_rooms(items: [Item], picks: [Size], gap: Int, rooms: Int) -> List<Room> 
   proved require is_sound(items, gap), is_in_time_order(items, picks)
   claim are_right_rooms(items, gap, picks, result, rooms)
 
+  stays = stays_for(items, picks, gap, rooms)
+  given = allotting.allot(stays, rooms)
+  prove every at in 0..picks.size { has_right_room(items, gap, picks, given, at, rooms) } by {
+    stay_room_is_pick_room(items, gap, rooms, picks, stays, given, at)
+  }
+
+  given
+}
+
+fn stays_for(items: [Item], picks: [Size], gap: Int, rooms: Int) -> List<Stay> {
+  proved require is_sound(items, gap), is_in_time_order(items, picks)
+  claim are_stays_for(result, items, picks, gap, rooms)
+
   stops = stops_for(items, picks, gap)
-  stays = List.filled_by(picks.size, at => {
+  List.filled_by(picks.size, at => {
     Stay { next: stops[at].next, preferred: existing(items[picks[at]].preferred_room, rooms) }
   })
-
-  allotting.allot(stays, rooms)
 }
 
 fn existing(room: Int?, rooms: Int) -> Room? {
