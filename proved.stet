@@ -7,6 +7,7 @@ import ./bestspans {
   Choice, Item, Rejection, Selection, choose, has_set_with_in, is_allowed_in, is_loss_in,
   is_solvable_in, is_unbeaten_in, wins_ties_in, joined, worth, Total, are_blockers_in,
   are_explained, are_right_rooms, picks_clash, preference, blocks, has_first_difference, is_best,
+  is_free, is_spare,
 }
 import ./clashes { required_clash }
 import ./fitting { crowds_remain, fits, required_indexes, share_crowd }

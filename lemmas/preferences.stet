@@ -110,7 +110,15 @@ proof fn same_rooms(
   decreases count
   claim every at in 0..count { a[at] == b[at] }
 
-  if count > 0 {
-    same_rooms(items, changed, gap, rooms, picks, a, b, count - 1)
+  if count == 0 { return }
+  last = count - 1
+  same_rooms(items, changed, gap, rooms, picks, a, b, last)
+  prove every room in 0..=max(rooms, max(a[last], b[last])) {
+    is_free(items, gap, picks, a, last, room) == is_free(changed, gap, picks, b, last, room)
+  }
+
+  prove every room in 0..=max(rooms, max(a[last], b[last])) {
+    is_spare(items, gap, picks, a, last, room, rooms)
+      == is_spare(changed, gap, picks, b, last, room, rooms)
   }
 }
