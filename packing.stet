@@ -6,9 +6,10 @@
 
 part lemmas/packing
 
-import ./crowds { takes }
+import ./crowds { load, takes }
 import ./plans {
   Move, Plan, Rival, Venue, cost_at, is_feasible, is_open, is_priced, is_venue, is_whole, value,
+  value_among, value_at,
 }
 import ./routes { Gain, Stop, Total, leads_forward }
 import ./searches { Search, no_limit }
@@ -25,21 +26,19 @@ pub fn best(stops: [Stop], rooms: Int) -> Packing {
   proved require leads_forward(stops), is_feasible(stops, rooms, crowds.required(stops))
   claim is_best_packing(stops, rooms, result.is_taken, result.losses)
 
-  if crowds.loads(stops, List.filled(stops.size, true)).all(covering => covering <= rooms) {
-    best_if_all_fit(stops, rooms)
-  } else {
-    best_by_offers(stops, rooms)
+  all = List.filled(stops.size, true)
+  if crowds.loads(stops, all).any(covering => covering > rooms) {
+    return best_by_offers(stops, rooms)
   }
-}
 
-// No stop is in another's way, so only one that's a cost is left out.
-fn best_if_all_fit(stops: [Stop], rooms: Int) -> Packing {
-  claim is_best_packing(stops, rooms, result.is_taken, result.losses)
-
-  Packing {
+  // No stop is in another's way, so only one that's a cost is left out.
+  found = Packing {
     is_taken: stops.map(stop => stop.value >= 0 or stop.freedom is :required),
     losses: List<Total?>.filled_by(stops.size, at => -i128(stops[at].value)),
   }
+
+  proof only_costs_are_left_out(stops, rooms, all, found)
+  found
 }
 
 fn best_by_offers(stops: [Stop], rooms: Int) -> Packing {

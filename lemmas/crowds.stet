@@ -22,6 +22,35 @@ spec fn landing(stops: [Stop], is_taken: [Bool], count: Int, position: Int) -> I
   landing(stops, is_taken, count - 1, position) + Int(lands)
 }
 
+// The load that just the first `count` stops put on a position.
+pub spec fn load_among(stops: [Stop], is_taken: [Bool], position: Int, count: Int) -> Int {
+  claim result
+    == range_list(0, count).count(at => takes(is_taken, at) and covers(stops, at, position))
+  claim if count == stops.size { result == load(stops, is_taken, position) }
+
+  if count <= 0 { return 0 }
+  is_there = takes(is_taken, count - 1) and covers(stops, count - 1, position)
+  load_among(stops, is_taken, position, count - 1) + Int(is_there)
+}
+
+// A set that has all of another has at least its load, and more wherever an `extra` stop is.
+pub proof fn loads_grow(
+  stops: [Stop],
+  fewer: [Bool],
+  more: [Bool],
+  extra: Int,
+  position: Int,
+  count: Int,
+) {
+  require every at, is_in in fewer { takes(more, at) or not is_in }
+
+  is_extra = extra < count and takes(more, extra) and not takes(fewer, extra)
+  claim load_among(stops, fewer, position, count) + Int(is_extra and covers(stops, extra, position))
+    <= load_among(stops, more, position, count)
+
+  if count > 0 { loads_grow(stops, fewer, more, extra, position, count - 1) }
+}
+
 proof fn load_is_passing(stops: [Stop], is_taken: [Bool], position: Int, count: Int) {
   require 0 <= position < stops.size, 0 <= count <= stops.size
   claim range_list(0, count).count(at => takes(is_taken, at) and covers(stops, at, position))

@@ -45,7 +45,7 @@ pub proof fn load_with(stops: [Stop], is_taken: [Bool], at: Int, is_in: Bool, po
   )
 }
 
-proof fn value_with(stops: [Stop], is_taken: [Bool], at: Int, is_in: Bool) {
+pub proof fn value_with(stops: [Stop], is_taken: [Bool], at: Int, is_in: Bool) {
   require 0 <= at < stops.size, is_taken.size == stops.size
 
   changed = is_taken.with_item_at(at, is_in)
@@ -81,6 +81,15 @@ pub proof fn move_shifts_shortage(venue: Venue, before: Plan, after: Plan, to: I
       load_with(stops, before.is_taken, move.at, is_in, at)
     }
   }
+}
+
+// What the taken stops among the first `count` are worth.
+pub spec fn value_among(stops: [Stop], is_taken: [Bool], count: Int) -> Int {
+  claim result == range_list(0, count).sum(at => value_at(stops, is_taken, at))
+  claim if count == stops.size { result == value(stops, is_taken) }
+
+  if count <= 0 { return 0 }
+  value_among(stops, is_taken, count - 1) + value_at(stops, is_taken, count - 1)
 }
 
 pub proof fn value_is_bounded(stops: [Stop], is_taken: [Bool]) {
