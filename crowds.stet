@@ -52,6 +52,7 @@ pub fn cut_to_crowds(stops: [Stop], rooms: Int) -> List<Item> {
 // Returns whether each stop is required, or would fit if it were added to those that are.
 pub fn fit_with_required(stops: [Stop], rooms: Int) -> List<Bool> {
   proved require leads_forward(stops), rooms >= 1
+  claim are_fitting(stops, rooms, result)
 
   is_required = stops.map(stop => stop.freedom is :required)
   ends = busy_ends(stops, is_required, rooms - 1)
@@ -198,6 +199,14 @@ pub spec fn is_rising(positions: [Int]) -> Bool {
 }
 
 pub spec fn required(stops: [Stop]) -> [Bool] { stops.map(stop => stop.freedom is :required) }
+
+pub spec fn are_fitting(stops: [Stop], rooms: Int, do_fit: [Bool]) -> Bool {
+  do_fit.size == stops.size and every at, stop in stops {
+    do_fit[at]
+      == (stop.freedom is :required
+        or every position in at..stop.next { load(stops, required(stops), position) < rooms })
+  }
+}
 
 pub spec fn are_cut_to_crowds(stops: [Stop], rooms: Int, stand_ins: [Item]) -> Bool {
   is_required = required(stops)
