@@ -91,16 +91,17 @@ pub fn blockers(stops: [Stop], is_taken: [Bool], rooms: Int) -> List<List<Size>>
     if at < end { earlier.retain(other => at < ends[other]) }
     var blocking: List<Size> = if at < end { earlier } else { [] }
     var later = next_blocker[at]
-    while later < end {
-      invariant at <= later <= stops.size
+
+    // There are no more blockers than positions, and `stet add` can see that a `for` ends.
+    for passed in at..end {
+      invariant passed <= later <= stops.size
         and (later == stops.size or (is_taken[later] and later < ends[later]))
       invariant is_rising(blocking) and every other in blocking { other < min(later, end) }
       invariant every other in 0..later {
         blocking.has(other) == (is_taken[other] and max(at, other) < min(end, ends[other]))
       }
 
-      decreases stops.size - later
-
+      if later >= end { break }
       blocking.push(later)
       later = next_blocker[later + 1]
     }

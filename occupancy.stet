@@ -10,7 +10,7 @@ pub data Occupancy { low: List<Size>, high: Map<Room, Size> }
 
 // There's a low room for each pick, so one of them is always free.
 pub fn Occupancy.new(pick_count: Size) -> Occupancy {
-  claim every room: Int { result.until(room) == 0 }
+  claim every room: Room { result.until(room) == 0 }
 
   Occupancy { low: List<Size>.filled(pick_count, 0), high: Map() }
 }
@@ -22,7 +22,7 @@ pub fn Occupancy.free_from(self, room: Room) -> Size {
 }
 
 pub fn Occupancy.book(edit self, room: Room, until: Size) {
-  claim every other: Int {
+  claim every other: Room {
     @until(other) == if other == room { until } else { (old self).until(other) }
   }
 
@@ -31,8 +31,8 @@ pub fn Occupancy.book(edit self, room: Room, until: Size) {
 
 // The claims above are written in terms of this definition.
 
-pub spec fn Occupancy.until(self, room: Int) -> Int {
+// If this took any Int, a program that says `must not panic` could no longer call `choose`.
+pub spec fn Occupancy.until(self, room: Room) -> Int {
   opaque
-  if room < 0 or room > Int.max_value() { return 0 }
   @low.get(room) else @high.get(room) else 0
 }

@@ -35,18 +35,20 @@ pub fn best(stops: [Stop], rooms: Int) -> Packing {
 
 // Returns the first position after `from` that no stop from there on jumps over.
 fn part_end(stops: [Stop], from: Size) -> Size {
-  proved require leads_forward(stops), from < stops.size
-  claim from < result <= stops.size and every at in from..result { stops[at].next <= result }
+  require from < stops.size
+  proved require leads_forward(stops)
+  claim from < result <= stops.size
+  claim every at in from..result { stops[at].next <= result }
 
   var end = stops[from].next
   for at in from + 1..stops.size {
     invariant at <= end <= stops.size and every earlier in from..at { stops[earlier].next <= end }
 
-    if at == end { break }
+    if at == end { return at }
     end = max(end, stops[at].next)
   }
 
-  end
+  stops.size
 }
 
 // Returns some stops as a row of their own, whose positions count from `from`.

@@ -12,23 +12,23 @@ spec fn Desk.is_for(self, stays: [Stay], now: Int) -> Bool {
 }
 
 // Whether each room is booked until the stays that were `given` it are all over.
-spec fn is_booked_for(booked: Occupancy, stays: [Stay], given: [Int]) -> Bool {
+spec fn is_booked_for(booked: Occupancy, stays: [Stay], given: [Room]) -> Bool {
   require given.size <= stays.size
 
-  (every k, room in given { stays[k].next <= booked.until(room) }) and every room: Int {
+  (every k, room in given { stays[k].next <= booked.until(room) }) and every room: Room {
     booked.until(room) == 0
       or any k in 0..given.size { given[k] == room and stays[k].next == booked.until(room) }
   }
 }
 
-spec fn Desk.lists_spare_rooms(self, count: Int, now: Int) -> Bool {
+spec fn Desk.lists_spare_rooms(self, count: Size, now: Int) -> Bool {
   @spare_until.numbers().size == count and @wanted.first.size == count and every room in 0..count {
     @spare_until.numbers()[room]
       == if @booked.until(room) > now { in_use } else { @wanted.first[room] }
   }
 }
 
-spec fn Desk.lists_leavers(self, count: Int, now: Int) -> Bool {
+spec fn Desk.lists_leavers(self, count: Size, now: Int) -> Bool {
   @leaving.size == count + 1
     and (every at, rooms in @leaving {
       every room in rooms { room < count and (at <= now or @booked.until(room) == at) }
