@@ -60,12 +60,11 @@ fn Desk.next_room(self, stays: [Stay], rooms: Int) -> Room {
   if stays[at].preferred is some(room) and @booked.free_from(room) <= at { return room }
 
   proof a_low_room_is_spare(stays, @given, at)
+
+  // One number says both whether a room is free and whether it's spare.
   prove every room, until in @spare_until.numbers() {
     is_free(stays, @given, at, room) == (until > in_use)
-  }
-
-  prove every room, until in @spare_until.numbers() {
-    is_spare(stays, @given, at, room) == (until >= stays[at].next)
+      and is_spare(stays, @given, at, room) == (until >= stays[at].next)
   }
 
   spare = @spare_until.first_at_least(stays[at].next)
@@ -97,7 +96,6 @@ fn Desk.check_out(edit self, stays: [Stay]) {
   claim @given == old @given and @is_for(stays, @given.size)
 
   for done, room in @leaving[@given.size] {
-    invariant @spare_until.numbers().size == stays.size
     invariant every other, until in @spare_until.numbers() {
       until
         == if @leaving[@given.size][..done].has(other) {

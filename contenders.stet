@@ -43,8 +43,6 @@ fn Sieve.new(take is_kept: List<Bool>) -> Sieve {
 
   var kept = List<Size>(), ranks: List<Size> = [0]
   for at, is_in in is_kept {
-    invariant Sieve { is_kept: is_kept[..at], kept, ranks }.is_sound()
-
     if is_in { kept.push(at) }
     ranks.push(kept.size)
   }

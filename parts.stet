@@ -14,8 +14,10 @@ pub fn best(stops: [Stop], rooms: Int) -> Packing {
 
   var found = Packing { is_taken: [], losses: [] }, from: Size = 0
   while from < stops.size {
-    invariant from <= stops.size and leads_forward(stops[..from])
-    invariant is_best_packing(stops[..from], rooms, found.is_taken, found.losses)
+    // No stop jumps over `from`, and those before it have their best packing.
+    invariant from <= stops.size
+      and leads_forward(stops[..from])
+      and is_best_packing(stops[..from], rooms, found.is_taken, found.losses)
     decreases stops.size - from
 
     to = part_end(stops, from)

@@ -10,11 +10,6 @@ pub fn Peaks.new(take numbers: List<Int>) -> Peaks {
 
   var levels: List<List<Int>> = [numbers]
   while levels[levels.size - 1].size > 1 {
-    invariant levels.size > 0 and levels[0] == old numbers
-    invariant every k in 1..levels.size {
-      levels[k].size == (levels[k - 1].size + 1) / 2 and is_above(levels[k], levels[k - 1])
-    }
-
     decreases levels[levels.size - 1].size
 
     top = levels[levels.size - 1]
@@ -36,7 +31,6 @@ pub fn Peaks.set(edit self, at: Size, number: Int) {
     invariant has_levels(@levels)
       and @levels.size == old @levels.size
       and 0 <= place < @levels[k - 1].size
-    invariant @levels[0] == (old @levels)[0].with_item_at(at, number)
     invariant every j in 1..@levels.size {
       every pair, each in @levels[j] {
         (j == k and pair == place / 2) or is_peak(each, @levels[j - 1], pair)

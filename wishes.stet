@@ -20,8 +20,6 @@ pub fn Wishes.new(stays: [Stay]) -> Wishes {
 
   var first = List<Size>.filled(stays.size, stays.size), following = copy first
   for at, stay in reverse stays {
-    invariant Wishes { first, following }.are_from(stays, at)
-
     if stay.preferred is some(room) and room < stays.size {
       following[at] = replace(edit first[room], at)
     }

@@ -47,10 +47,6 @@ proof fn a_low_room_is_spare(stays: [Stay], given: [Int], at: Int) {
   if any room in 0..stays.size { is_spare(stays, given, at, room) } { return }
   asked_for = stays[at + 1..].map(stay => Int(stay.preferred else 0))
   ruled_out = given[..at] + asked_for
-  prove every k in 0..at { ruled_out.has(given[k]) }
-  prove every later in at + 1..stays.size { ruled_out.has(stays[later].preferred else 0) } by {
-    prove ruled_out[later - 1] == (stays[later].preferred else 0)
-  }
 
   pigeonhole(range_list(0, stays.size), room => room, ruled_out)
 }

@@ -77,30 +77,16 @@ spec fn leaves_out_costs(stops: [Stop], is_taken: [Bool]) -> Bool {
   }
 }
 
-// Another set does no better at any stop, so it can't make up for what it loses at stop `at`.
-proof fn no_stop_does_better(
-  stops: [Stop],
-  rooms: Int,
-  ours: [Bool],
-  other: [Bool],
-  at: Int,
-  count: Int,
-) {
+proof fn no_stop_does_better(stops: [Stop], rooms: Int, ours: [Bool], other: [Bool], count: Int) {
   require leaves_out_costs(stops, ours), is_feasible(stops, rooms, other), 0 <= count <= stops.size
+  claim value_among(stops, other, count) <= value_among(stops, ours, count)
 
-  lost = if at < count { value_at(stops, ours, at) - value_at(stops, other, at) } else { 0 }
-  claim value_among(stops, other, count) <= value_among(stops, ours, count) - lost
-
-  if count > 0 {
-    no_stop_does_better(stops, rooms, ours, other, at, count - 1)
-  }
+  if count > 0 { no_stop_does_better(stops, rooms, ours, other, count - 1) }
 }
 
 proof fn fewer_stops_fit(stops: [Stop], rooms: Int, all: [Bool], fewer: [Bool]) {
   require is_feasible(stops, rooms, all), every is_in in all { is_in }, fewer.size == stops.size
-  claim every at in 0..stops.size { load(stops, fewer, at) <= rooms } by {
-    crowds.loads_grow(stops, fewer, all, at, at, stops.size)
-  }
+  claim every at in 0..stops.size { load(stops, fewer, at) <= rooms }
 }
 
 proof fn only_costs_are_left_out(stops: [Stop], rooms: Int, all: [Bool], found: Packing) {
@@ -117,7 +103,7 @@ proof fn only_costs_are_left_out(stops: [Stop], rooms: Int, all: [Bool], found: 
   prove every other: Rival {
     if is_feasible(stops, rooms, other.is_taken) { value(stops, other.is_taken) <= most }
   } by {
-    no_stop_does_better(stops, rooms, ours, other.is_taken, stops.size, stops.size)
+    no_stop_does_better(stops, rooms, ours, other.is_taken, stops.size)
   }
 
   prove every other: Rival {
@@ -126,8 +112,6 @@ proof fn only_costs_are_left_out(stops: [Stop], rooms: Int, all: [Bool], found: 
         value(stops, other.is_taken) <= most + stop.value
       }
     }
-  } by {
-    no_stop_does_better(stops, rooms, ours, other.is_taken, at, stops.size)
   }
 
   prove every at, stop in stops {
@@ -135,7 +119,5 @@ proof fn only_costs_are_left_out(stops: [Stop], rooms: Int, all: [Bool], found: 
   } by {
     insisting = Rival { is_taken: ours.with_item_at(at, true) }
     fewer_stops_fit(stops, rooms, all, insisting.is_taken)
-    plans.value_with(stops, ours, at, true)
-    prove is_feasible(stops, rooms, insisting.is_taken)
   }
 }

@@ -76,12 +76,6 @@ proof fn sets_join(
   } by {
     loads_add_up(whole, front, back, a, b, at, whole.size)
   }
-
-  prove every at, stop in back {
-    load(back, b, at) == load(whole, all, front.size + at)
-      and b[at] == all[front.size + at]
-      and stop.freedom == whole[front.size + at].freedom
-  }
 }
 
 // Any choice of stops from the whole row, as a choice from each half.
@@ -108,11 +102,6 @@ proof fn first_differences_join(a: [Bool], b: [Bool], other_a: [Bool], other_b: 
   require a.size == other_a.size, b.size == other_b.size
   require packing.differs_first(a, other_a, a.size), packing.differs_first(b, other_b, b.size)
   claim packing.differs_first(a + b, other_a + other_b, a.size + b.size)
-
-  prove every at in 0..b.size {
-    takes(b, at) == takes(a + b, a.size + at)
-      and takes(other_b, at) == takes(other_a + other_b, a.size + at)
-  }
 }
 
 // Insisting on a stop only changes its own half, so the other half keeps its best set.

@@ -45,7 +45,7 @@ pub proof fn load_with(stops: [Stop], is_taken: [Bool], at: Int, is_in: Bool, po
   )
 }
 
-pub proof fn value_with(stops: [Stop], is_taken: [Bool], at: Int, is_in: Bool) {
+proof fn value_with(stops: [Stop], is_taken: [Bool], at: Int, is_in: Bool) {
   require 0 <= at < stops.size, is_taken.size == stops.size
 
   changed = is_taken.with_item_at(at, is_in)

@@ -464,15 +464,6 @@ proof fn stay_room_is_pick_room(
   require 0 <= at < picks.size, allotting.is_right_room(stays, given, at, given[at], rooms)
   require given[at] >= 0
   claim has_right_room(items, gap, picks, given, at, rooms)
-
-  prove every room in 0..=max(rooms, given[at]) {
-    allotting.is_free(stays, given, at, room) == is_free(items, gap, picks, given, at, room)
-  }
-
-  prove every room in 0..=max(rooms, given[at]) {
-    allotting.is_spare(stays, given, at, room)
-      == is_spare(items, gap, picks, given, at, room, rooms)
-  }
 }
 
 // A preferred or spare room exists. Below any other, each room has an earlier pick that clashes
