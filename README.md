@@ -191,11 +191,22 @@ If there are several faults, the first in this table is reported. Of several bac
 
 With one room, a call takes O(n log n) time and O(n) memory for n items, however many overlap. A million items take about a second.
 
-With several rooms, it takes O(n² log n) time, so twice the items take about four times as long. For 10 rooms with half the requests losing, 5,000 requests take about a second, 20,000 take 13 seconds and 40,000 take a minute. That includes every loss and every list of blockers.
+With several rooms, the list is split into *parts* that don't clash with one another, counting the gap, such as the days of a venue that closes at night. A call takes O(n log n) time, plus the time to list the blockers, plus O(m² log m) for each part whose m items don't all fit. A request that doesn't fit with the required items is left out first, so it doesn't add to a part or join two.
 
-Memory is then O(n) plus those lists, which are all kept. It's about 15 MB for those 40,000 requests. The lists can grow to O(n²) if long items lose: 2,500 losers with 2,500 blockers each take about 120 MB.
+These times include every loss and every list of blockers:
 
-Neither bound grows with the number of rooms, and rooms beyond the number of items cost nothing. Nor does either grow with a preferred room's number.
+| The list | How time grows | For example |
+|-|-|-|
+| Nothing loses | O(n log n) | 40,000 items at once take 10 ms, and a million take under a second. |
+| The required items leave no room | O(n log n), plus the blockers | Refusing 40,000 requests for 2 rooms takes 10 ms, and a million take under a second. |
+| Many small parts | As a call for each part would | A year of 200 requests a day for 30 rooms takes half a second. |
+| One large part, with losers | O(n² log n) | For 10 rooms with half the requests losing, 5,000 take about a second, 20,000 take about 20 seconds and 40,000 take over a minute. |
+
+It takes little to make a list of that last kind. One loser among many items at once does, and so does one item that spans all the days, even if it's required.
+
+Memory is then O(n) plus the lists of blockers, which are all kept. It's about 16 MB for the 40,000 requests in that last row, and 200 MB for a million items at once. The lists can grow to O(n²) if long items lose: 2,500 losers with 2,500 blockers each take about 120 MB.
+
+The bounds hold with preferences or without. None grows with the number of rooms or a preferred room's number, and rooms beyond the number of items cost nothing.
 
 ## What's proved
 
@@ -203,7 +214,8 @@ These are proved for every input and every number of rooms, given that the stand
 
 - The picks include every required item, and are in time order.
 - Every pick has one of the rooms, and no room is ever double-booked, counting the gap.
-- Each pick has the room that it prefers, if that exists and it clashes with no earlier pick there. Otherwise it has the lowest room in which it clashes with no earlier one.
+- Each pick has the room that it prefers, if that's free. Otherwise it has the lowest free room that no later pick that clashes with it prefers, and failing that the lowest free room. With no preferences, each has the lowest free room.
+- A pick only takes a room that it didn't ask for from a later pick that did, if every free room is preferred by some later pick that clashes with it.
 - If every pick prefers a room that exists, and no two that clash prefer the same, they all get their rooms.
 - Preferences never change the picks, the total, a loss, a list of blockers or a failure.
 - A loser's preference has no effect on anyone's room. Nor does a preference for a room that doesn't exist.
@@ -223,7 +235,8 @@ The proofs stop at what `choose` returns. They say nothing of time or memory, or
 ## What's only tested
 
 - The messages: their wording, and that the one for a clash leaves out no item.
-- Speed: [test/large.stet](test/large.stet) runs a million items for one room in five shapes, and 5,000 for several rooms in five, and fails if one takes over 30 seconds. The times above were measured by hand, and so was memory, at 130 to 170 MB for a million items in one room, counting the list itself.
+- Speed: [test/large.stet](test/large.stet) runs a million items for one room in five shapes, and 5,000 for several rooms in four, and fails if one takes over 30 seconds. It allows 10 seconds for the year of separate days, the 40,000 refusals and the 40,000 items at once.
+- How time grows: [test/growth.stet](test/growth.stet) draws lists for the first three rows of the table of times, and fails if one takes over five times as long as easier work of the same size. The times above were measured by hand, and so was memory, at 130 to 170 MB for a million items in one room, counting the list itself.
 - The examples above, that `stet add` has no guard or loop to warn of, and that a program that `must not panic` can call `choose`: [test/newcomer.sh](test/newcomer.sh) tries those in a new project.
 
 The tests also compare `choose` with a model that tries every subset and every way to give out up to three rooms, and shares no code with it or its claims.
