@@ -128,3 +128,19 @@ test "of two requests that tie for the same span, the one that's listed first wi
   items = [prefers(0, span(9, 11, 20)), span(9, 11, 20)]
   expect choose(items).picks == [0] and choose(items.reversed()).picks == [0]
 }
+
+test "empty spans share the room that they prefer, unless there's a gap" {
+  items = [span(0, 4, 1), prefers(0, span(2, 2, 1)), prefers(0, span(2, 2, 1))]
+  sharing = choose(items, rooms: 3)
+  expect sharing.picks == [0, 1, 2] and sharing.rooms == [1, 0, 0]
+  clashing = choose(items, gap: 1, rooms: 3)
+  expect clashing.picks == [0, 1, 2] and clashing.rooms == [1, 0, 2]
+}
+
+test "a new pick moves a promised booking, which moves another if no room is spare" {
+  items = [prefers(0, required(2, 6, 1)), prefers(1, required(5, 9, 1)), prefers(0, span(0, 3, 1))]
+  two = choose(items, rooms: 2)
+  expect two.picks == [2, 0, 1] and two.rooms == [0, 1, 0]
+  three = choose(items, rooms: 3)
+  expect three.picks == [2, 0, 1] and three.rooms == [0, 2, 1]
+}

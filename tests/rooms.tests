@@ -61,3 +61,47 @@ test "fewer than one room is refused, after a negative gap and before a backward
   expect choose([span(3, 1, 1)], gap: -1, rooms: rooms) fails :negative_gap
   expect "{Problem.no_rooms}" == "there must be at least one room"
 }
+
+test "the gap alone can join two parts" {
+  items = [span(0, 2, 5), span(0, 2, 4), span(3, 5, 6), span(3, 5, 3)]
+  apart = choose(items, gap: 1, rooms: 2)
+  expect apart.picks == [0, 1, 2, 3] and apart.rooms == [0, 1, 0, 1] and apart.total == 18
+
+  joined = choose(items, gap: 2, rooms: 2)
+  expect joined.picks == [0, 2] and joined.rooms == [0, 1] and joined.total == 11
+  expect losers(joined) == [(1, [0, 2], 1), (3, [0, 2], 2)]
+}
+
+test "a request that's ruled out names its blockers in other parts too" {
+  held = required(4, 6, 0)
+  requests = [
+    span(0, 10, 99),
+    span(1, 3, 5),
+    span(7, 9, 4),
+    span(7, 9, 3),
+    span(8, 10, 2),
+    span(5, 6, -3),
+  ]
+  choice = choose(List.filled(2, held) + requests, rooms: 2)
+  expect choice.picks == [3, 0, 1, 4, 5] and choice.rooms == [0, 0, 1, 0, 1] and choice.total == 12
+  expect losers(choice) == [(2, [0, 1, 4, 5], none), (7, [0, 1], none), (6, [4, 5], 1)]
+}
+
+test "the gap alone can make a crowd of required items" {
+  items = [required(0, 2, 1), required(1, 3, 1), required(3, 5, 1), required(10, 11, 1)]
+  narrow = choose(items, gap: 1, rooms: 2)
+  expect narrow.picks == [0, 1, 2, 3] and narrow.rooms == [0, 1, 0, 0]
+  expect choose(items, gap: 2, rooms: 2) fails problem
+    and "{problem}" == "required items clash: 0, 1, 2"
+
+  roomy = choose(items, gap: 2, rooms: 3)
+  expect roomy.picks == [0, 1, 2, 3] and roomy.rooms == [0, 1, 2, 0]
+}
+
+test "the largest loss for one swap doesn't overflow" {
+  best = span(0, 1, Int.max_value())
+  choice = choose([best, best, span(0, 1, Int.min_value())], rooms: 2)
+  expect choice.picks == [0, 1] and choice.rooms == [0, 1]
+  expect choice.total == 18_446_744_073_709_551_614
+  expect losers(choice) == [(2, [0, 1], 18_446_744_073_709_551_615)]
+}
