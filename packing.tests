@@ -12,7 +12,7 @@ test "the earlier stops win a tie, and the last has a loss of 0" {
   expect packing.is_taken == [true, true, false] and packing.losses[2] == 0
 }
 
-test "required stops stay at any cost, and one that can't join them has no loss" {
+test "required stops stay at any cost, and one that can't join them can't win at any value" {
   packing = best(row([(3, 99), (3, -5), (3, -5)], required: [1, 2]), 2)
   expect packing.is_taken == [false, true, true] and packing.losses[0] is none
 }

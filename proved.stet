@@ -34,8 +34,8 @@ pub proof fn no_schedule_is_better(
   }
 }
 
-// A rejected item's loss is what solving again with it required would show. It has no loss exactly
-// when that would fail.
+// A rejected item's loss is what solving again with it required would show. Its loss is none
+// exactly when that would fail.
 pub proof fn solving_again_shows_the_loss(
   items: [Item],
   insisting: [Item],
@@ -74,7 +74,7 @@ pub proof fn solving_again_shows_the_loss(
 }
 
 // A loser whose value rises by less than its loss still loses, by that much less. With just its
-// loss it ties, and with any more it wins. If it has no loss, no rise helps.
+// loss it ties, and with any more it wins. If its loss is none, no rise helps.
 pub proof fn the_loss_is_what_it_needs(
   items: [Item],
   raised: [Item],

@@ -113,8 +113,9 @@ fn check_against_model(items: [Item], gap: Int, rooms: Int) {
   }
 }
 
-// Short spans on a short line, so that ties, touches and empty spans are common.
-fn crowded_items(seed: u64, count: Size, required_one_in: u32, rooms: Int) -> List<Item> {
+// Short spans on a short line, so that ties, touches and empty spans are common. None is
+// required, unless `required_one_in` is given.
+fn crowded_items(seed: u64, count: Size, rooms: Int, required_one_in: Int? = none) -> List<Item> {
   var rng = random.new(seed)
   List.filled_by(count, _ => {
     start = (rng.below(2 * count) - count) / rooms
@@ -122,17 +123,9 @@ fn crowded_items(seed: u64, count: Size, required_one_in: u32, rooms: Int) -> Li
       start,
       end: start + rng.below(7),
       value: rng.below(9) - 2,
-      is_required: rng.below(required_one_in) == 0,
+      is_required: required_one_in is some(odds) and rng.below(odds) == 0,
     }
   })
-}
-
-test "it agrees with the model on crowded items" {
-  rooms = each(1, 2, 3)
-  for seed in 0..3000 {
-    items = crowded_items(u64(seed), seed % 11, if seed % 4 == 0 { 2 } else { 8 }, rooms)
-    check_against_model(items, seed % 3, rooms)
-  }
 }
 
 // Has two items in three prefer a room, from one below the lowest to one above the highest.
@@ -145,11 +138,14 @@ fn with_preferences(take items: List<Item>, seed: u64, rooms: Int) -> List<Item>
   items
 }
 
-test "it agrees with the model on items that prefer rooms" {
+test "it agrees with the model on crowded items, with preferences or without" {
+  (has_preferences, seed_count) = each((false, 3000), (true, 1000))
   rooms = each(1, 2, 3)
-  for seed in 0..1000 {
-    items = crowded_items(u64(seed), seed % 11, if seed % 4 == 0 { 2 } else { 8 }, rooms)
-    check_against_model(with_preferences(items, u64(seed), rooms), seed % 3, rooms)
+  for seed in 0..seed_count {
+    required_one_in = if seed % 4 == 0 { 2 } else { 8 }
+    var items = crowded_items(u64(seed), seed % 11, rooms, required_one_in)
+    if has_preferences { items = with_preferences(items, u64(seed), rooms) }
+    check_against_model(items, seed % 3, rooms)
   }
 }
 
@@ -157,7 +153,7 @@ test "in longer lists, with more rooms, preferences change the rooms and nothing
   gap = each(0, 2)
   rooms = each(5, 20, 200)
   seed = u64(each(0..4))
-  plain = crowded_items(seed, 120, 1_000_000, rooms)
+  plain = crowded_items(seed, 120, rooms)
   items = with_preferences(plain, seed, rooms)
   before = choose(plain, gap, rooms)
   after = choose(items, gap, rooms)
@@ -169,7 +165,7 @@ test "in longer lists, with more rooms, preferences change the rooms and nothing
 test "promised bookings survive cancellations, new requests and any order, if they're required" {
   rooms = each(1, 2, 3)
   for seed in 0..300 {
-    var rng = random.new(u64(seed)), items = crowded_items(u64(seed), 20, 1_000_000, rooms)
+    var rng = random.new(u64(seed)), items = crowded_items(u64(seed), 20, rooms)
     gap = seed % 3
     first = choose(items, gap, rooms)
     for at, pick in first.picks {
@@ -178,7 +174,7 @@ test "promised bookings survive cancellations, new requests and any order, if th
     }
 
     items.retain(_ => rng.below(5) > 0)
-    items += crowded_items(~u64(seed), seed % 10, 1_000_000, rooms)
+    items += crowded_items(~u64(seed), seed % 10, rooms)
     rng.shuffle(edit items)
     second = choose(items, gap, rooms)
     for index, item in items { expect second.picks.has(index) or not item.is_required }
@@ -199,7 +195,7 @@ test "it agrees with the model on numbers of any size" (drawn: List<Item>, gap: 
 test "solving again with a rejected item required shows its loss" {
   gap = each(0, 2)
   rooms = each(1, 2, 5)
-  var items = crowded_items(u64(each(0..4)), 120, 1_000_000, rooms)
+  var items = crowded_items(u64(each(0..4)), 120, rooms)
   items[0].is_required = true
   choice = choose(items, gap, rooms)
   for rejection in choice.rejected {
@@ -236,15 +232,15 @@ fn choose_after_rise(items: [Item], gap: Int, rooms: Int, index: Size, rise: i12
 
 test "a loser ties once its value rises by its loss, wins with one more, and loses with one less" {
   gap = each(0, 1, 4)
-  required_one_in = u32(each(1_000_000, 15))
+  required_one_in: Int? = each(none, 15)
   rooms = each(1, 3)
-  drawn = crowded_items(u64(each(0..4)), 120, required_one_in, rooms)
+  drawn = crowded_items(u64(each(0..4)), 120, rooms, required_one_in)
   items = without_required_clashes(drawn, gap, rooms)
   choice = choose(items, gap, rooms)
   for rejection in choice.rejected {
     index = rejection.item
     loss = rejection.loss else {
-      hopeless = choose_after_rise(items, gap, rooms, index, 1_000_000)
+      hopeless = choose_after_rise(items, gap, rooms, index, rise: 1_000_000)
       expect hopeless.picks == choice.picks and hopeless.total == choice.total
       continue
     }
