@@ -2,6 +2,7 @@
 // compares it to. Both are timed here, so a slow machine doesn't fail it.
 import bestspans { Choice, Item, Total, choose }
 import random
+import ./harness { time_of, verify }
 
 // A step that's quadratic takes tens or hundreds of times too long at these sizes.
 const most_times_slower = 5
@@ -10,25 +11,15 @@ const noise = 50ms
 // Other scripts run beside this one, so only the best of a few tries counts.
 const tries = 3
 
-fn time_of<E>(work: fn() fails E) -> Duration fails E {
-  started = Clock.monotonic()
-  work()
-  Clock.monotonic() - started
-}
-
 fn verify_as_quick<E>(what: Str, work: fn() fails E, yardstick: fn() fails E) fails E {
-  var times = List<Text>()
+  var slow_times = List<Text>()
   for _ in 0..tries {
     (taken, expected) = (time_of(work), time_of(yardstick))
-    if taken <= expected * most_times_slower + noise { return }
-    times.push("{taken} against {expected}")
+    if taken <= expected * most_times_slower + noise { break }
+    slow_times.push("{taken} against {expected}")
   }
 
-  panic("{what} took {times.join(", ")}")
-}
-
-fn verify_same_answers(what: Str, a: [Answer], b: [Answer]) {
-  if a != b { panic("{what} changed an answer") }
+  verify(slow_times.size < tries, "{what} took {slow_times.join(", ")}")
 }
 
 // What an item is told: its room, or else its loss and how many picks block it.
@@ -84,7 +75,7 @@ fn parts_take_as_long_as_a_call_for_each(edit rng: random.Rng, rooms: Int, fees:
   )
 
   day_by_day = days.flat_map(day => answers(choose(day, gap, rooms)))
-  verify_same_answers(what, answers(choose(items, gap, rooms)), day_by_day)
+  verify(answers(choose(items, gap, rooms)) == day_by_day, "{what} changed an answer")
 }
 
 // Required items take every room each night, so no request that reaches a night can be picked.
@@ -124,8 +115,8 @@ fn refusals_cost_as_much_as_with_one_room(edit rng: random.Rng, rooms: Int, day_
   )
 
   all = answers(choose(items, gap, rooms))
-  verify_same_answers(what, all[..others.size], answers(choose(others, gap, rooms)))
-  if not all[others.size..].all(answer => answer is :loss(none, _)) { panic("{what} let one in") }
+  verify(all[..others.size] == answers(choose(others, gap, rooms)), "{what} changed an answer")
+  verify(all[others.size..].all(answer => answer is :loss(none, _)), "{what} let one in")
 }
 
 type Shape = at_once | nested | staggered | scattered | chained
@@ -166,7 +157,7 @@ fn time_is_near_linear_if_nothing_loses(edit rng: random.Rng, shape: Shape, tast
 }
 
 fn pick_all(items: [Item]) {
-  if choose(items, rooms: Int.max_value()).picks.size != items.size { panic("an item lost") }
+  verify(choose(items, rooms: Int.max_value()).picks.size == items.size, "an item lost")
 }
 
 fn main() {

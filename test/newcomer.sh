@@ -37,29 +37,34 @@ if adding_warns "$package" local/bestspans; then
   fail "README.md says that a call ends and never panics, but adding the package warns:" said.txt
 fi
 
-# Makes README.md's example number $1 the program, and checks that it prints what's shown there.
-check_example() {
-  awk -v wanted="$1" '/^```stet$/ { seen++ } seen == wanted' "$package/README.md" > section.txt
-  awk '/^```$/ { inside = 0 } inside; /^```stet$/ { inside = 1 }' section.txt > src/main.stet
-  awk '/^That prints:/ { inside = 1; next } inside && /^[^ ]/ { exit } inside && sub(/^    /, "")' \
-    section.txt > promised.txt
-  [ -s promised.txt ] || fail "README.md doesn't say what example $1 prints" promised.txt
+# Splits README.md at each example, so that a section has one program and what it's said to print.
+mkdir ../sections
+awk '/^```stet$/ { section = "../sections/" ++seen } section { print > section }' \
+  "$package/README.md"
 
-  stet run src/main.stet > printed.txt 2> said.txt || fail "example $1 doesn't run" said.txt
-  diff promised.txt printed.txt
+program_in() { awk '/^```$/ { exit } NR > 1' "$1"; }
+
+output_in() {
+  awk '/^That prints:/ { inside = 1; next } inside && /^[^ ]/ { exit } inside && sub(/^    /, "")' "$1"
 }
 
+# Every example prints what's shown.
+for section in ../sections/*; do
+  program_in "$section" > src/main.stet
+  output_in "$section" > promised.txt
+  [ -s promised.txt ] || fail "README.md doesn't say what this example prints:" src/main.stet
+
+  stet run src/main.stet > printed.txt 2> said.txt ||
+    fail "example $(basename "$section") doesn't run" said.txt
+  diff promised.txt printed.txt
+  cat printed.txt >> all_printed.txt
+done
+
 # The advice on choosing again keeps a promised booking, though a loser would win a tie with it.
-check_example 4
-grep -qx 'Choir keeps room 0' printed.txt || fail "the advice loses a booking:" printed.txt
+grep -qx 'Choir keeps room 0' all_printed.txt || fail "the advice loses a booking:" all_printed.txt
 
-# The first example goes last, since the checks below vary it.
-check_example 3
-check_example 2
-check_example 1
-
-# Runs the example with the values in $1 in place of its own.
-cp src/main.stet example.txt
+# Runs the example about phrases with the values in $1 in place of its own.
+program_in "$(grep -l '"New York Times Square"' ../sections/*)" > example.txt
 run_with() {
   awk -v values="$1" 'BEGIN { split(values, value) }
     /Item \{/ { sub(/value: [0-9]+/, "value: " value[++at]) } { print }' example.txt > src/main.stet
