@@ -22,7 +22,8 @@ import ./fitting { Crowd, fits, is_crowd, required_indexes, share_crowd }
 import ./occupancy
 import ./packing { Packing }
 import ./plans { Rival, is_feasible }
-import ./routes { Freedom, Route, Stop, gain, is_route }
+import ./routes { Route, gain, is_route }
+import ./rows { Stop, leads_forward, stands_for, stops_for }
 import ./timeline { clash, comes_before, is_in_time_order, is_sound, precedes }
 import ./wishes { Stay }
 
@@ -35,7 +36,7 @@ pub type Item = timeline.Item
 pub type Room = occupancy.Room
 
 // A sum of values. It's an i128, so no list of items can overflow it.
-pub type Total = routes.Total
+pub type Total = rows.Total
 
 pub data Choice {
   picks: List<Size>,  // The chosen items, in time order.
@@ -200,28 +201,6 @@ pub fn choose(items: [Item], gap: Int = 0, rooms: Int = 1) -> Choice fails Probl
 
   rejected = rejections(items, order, picks, losses, gap)
   Choice { rooms: List<Room>.filled(picks.size, 0), picks, total: ahead[0], rejected }
-}
-
-// Turns each item into a stop, in time order, so that the best set is the best route.
-fn stops_for(items: [Item], order: [Size], gap: Int) -> List<Stop> {
-  proved require is_sound(items, gap), is_in_time_order(items, order)
-  claim routes.leads_forward(result) and stands_for(result, items, order, gap)
-  claim every stop in result { stop.freedom is not :barred }
-
-  // The binary searches are many times faster on a sorted copy than they are through the indexes.
-  sorted = order.map(index => items[index])
-  var stops = List<Stop>()
-  for at, item in sorted {
-    invariant stops.size == at
-    invariant every k, stop in stops {
-      is_stop_for(stop, items, order, gap, k) and stop.freedom is not :barred
-    }
-
-    freedom: Freedom = if item.is_required { :required } else { :optional }
-    stops.push(Stop { value: item.value, next: timeline.next_clear(sorted, at, gap), freedom })
-  }
-
-  stops
 }
 
 fn stops_for_one_room(items: [Item], order: [Size], gap: Int) -> List<Stop> {

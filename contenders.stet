@@ -8,7 +8,7 @@ import ./crowds { load, load_among, required, takes }
 import ./packing { Packing, is_best_packing, is_stop_loss }
 import ./parts
 import ./plans { Rival, is_feasible, value, value_among }
-import ./routes { Stop, Total, leads_forward }
+import ./rows { Stop, Total, leads_forward }
 
 pub fn best(stops: [Stop], rooms: Int) -> Packing {
   proved require leads_forward(stops), is_feasible(stops, rooms, required(stops)), rooms >= 1

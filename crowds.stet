@@ -7,7 +7,7 @@
 part lemmas/crowds
 
 import ./clashes
-import ./routes { Stop, leads_forward }
+import ./rows { Stop, leads_forward }
 import ./timeline { Item }
 
 // Returns how many of the taken stops cover each position.

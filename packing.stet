@@ -11,7 +11,7 @@ import ./plans {
   Move, Plan, Rival, Venue, cost_at, is_feasible, is_open, is_priced, is_venue, is_whole, value,
   value_among, value_at,
 }
-import ./routes { Gain, Stop, Total, leads_forward }
+import ./rows { Gain, Stop, Total, leads_forward }
 import ./searches { Search, no_limit }
 
 pub data Packing {

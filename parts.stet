@@ -6,7 +6,7 @@ part lemmas/parts
 import ./crowds { load, load_among, required, takes }
 import ./packing { Packing, is_best_packing, is_stop_loss }
 import ./plans { Rival, can_take, is_feasible, is_most, value, value_among }
-import ./routes { Stop, Total, leads_forward }
+import ./rows { Stop, Total, leads_forward }
 
 pub fn best(stops: [Stop], rooms: Int) -> Packing {
   proved require leads_forward(stops), is_feasible(stops, rooms, required(stops))

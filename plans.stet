@@ -8,7 +8,7 @@
 part lemmas/plans
 
 import ./crowds { covers, load, takes }
-import ./routes { Gain, Stop, Total, leads_forward }
+import ./rows { Gain, Stop, Total, leads_forward }
 
 pub data Venue {
   stops: List<Stop>,

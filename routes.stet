@@ -1,24 +1,11 @@
 // Finds the best clash-free set, as the best route past a row of stops.
 //
-// Each item is a stop, in time order. At a stop, a route either skips the item and moves on by one,
-// or takes it and jumps over the later items that it clashes with.
+// At a stop, a route either skips the item and moves on by one, or takes it and jumps to its
+// `next`.
 
 part lemmas/routes
 
-// A sum of values. It's wide enough that no list of items can overflow it.
-pub type Total = i128
-
-// What a route gains, which is at most 2^56 Ints. The range shows that adding a few can't overflow.
-pub type Gain = Total where -(1 << 119) <= it <= 1 << 119
-
-// A stop is barred if taking it would jump over a required one.
-pub type Freedom = optional | required | barred
-
-pub data Stop {
-  value: Int,
-  next: Size,  // Where a route lands after it takes this stop.
-  freedom: Freedom,
-}
+import ./rows { Gain, Stop, Total, leads_forward }
 
 // Bars each stop that would jump over a required one.
 pub fn bar_jumps(edit stops: [Stop]) {
@@ -148,10 +135,6 @@ fn best_behind(stops: [Stop]) -> List<Gain?> {
 fn raise(edit best: Gain?, gained: Gain) { best = max(best else gained, gained) }
 
 // The claims above are written in terms of these definitions.
-
-pub spec fn leads_forward(stops: [Stop]) -> Bool {
-  every at, stop in stops { at < stop.next <= stops.size }
-}
 
 // Whether every jump goes forward, and just those that pass a required stop are barred.
 pub spec fn is_row(stops: [Stop]) -> Bool {

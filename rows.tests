@@ -1,5 +1,3 @@
-import ./routes { Stop }
-
 // Makes a row of stops from each one's `next` and value, and the positions of the required ones.
 pub fn row(stops: [(Size, Int)], required: [Size] = []) -> List<Stop> {
   List.filled_by(stops.size, at => {

@@ -6,7 +6,7 @@ import ./plans {
   Move, Plan, Rival, Venue, cost_at, given_up, is_open, is_priced, is_venue, is_way_to_add,
   is_whole, undoes, value,
 }
-import ./routes { Gain, Stop, Total, leads_forward }
+import ./rows { Gain, Stop, Total, leads_forward }
 
 // This is more than any two sets can differ by.
 pub const no_limit: Total = 1 << 121

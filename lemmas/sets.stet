@@ -3,25 +3,6 @@
 
 part of bestspans
 
-spec fn is_stop_for(stop: Stop, items: [Item], order: [Size], gap: Int, at: Int) -> Bool {
-  require is_in_time_order(items, order), 0 <= at < order.size
-
-  item = items[order[at]]
-  stop.value == item.value
-    and (stop.freedom is :required) == item.is_required
-    and at < stop.next <= order.size
-    and every later in at + 1..order.size {
-      (later < stop.next) == clash(item, items[order[later]], gap)
-    }
-}
-
-spec fn stands_for(stops: [Stop], items: [Item], order: [Size], gap: Int) -> Bool {
-  opaque
-  is_in_time_order(items, order)
-    and stops.size == order.size
-    and every at, stop in stops { is_stop_for(stop, items, order, gap, at) }
-}
-
 proof fn route_is_allowed(
   items: [Item],
   order: [Size],

@@ -6,7 +6,7 @@ part of bestspans
 spec fn is_row_for(stops: [Stop], items: [Item], order: [Size], gap: Int) -> Bool {
   stands_for(stops, items, order, gap)
     and stops.size == order.size
-    and routes.leads_forward(stops)
+    and leads_forward(stops)
     and is_in_time_order(items, order)
     and every index in 0..items.size { order.has(index) }
 }
