@@ -12,20 +12,14 @@ must terminate
 // README.md calls the claims proved, so none may become a `tested claim`.
 must be proved
 
-part definitions, several, lemmas/sets, lemmas/several
+part definitions, one_room, several_rooms
+part lemmas/sets, lemmas/one_room, lemmas/several_rooms
 
-import ./allotting
 import ./clashes { is_clash_report, required_clash }
-import ./contenders
-import ./crowds { covers, load, meet_where_busy, takes }
 import ./fitting { Crowd, fits, is_crowd, required_indexes, share_crowd }
 import ./occupancy
-import ./packing { Packing }
-import ./plans { Rival, is_feasible }
-import ./routes { Route, gain, is_route }
 import ./rows { Stop, leads_forward, stands_for, stops_for }
 import ./timeline { clash, comes_before, is_in_time_order, is_sound, precedes }
-import ./wishes { Stay }
 
 // A span from `start` up to, but not including, `end`, and its `value`. Set `is_required` if it
 // must be picked. If it's picked, it gets its `preferred_room`, unless there's no such room or an
@@ -180,83 +174,9 @@ pub fn choose(items: [Item], gap: Int = 0, rooms: Int = 1) -> Choice fails Probl
   }
 
   order = timeline.time_order(items)
-  if rooms > 1 { return choose_for_several(items, order, gap, rooms) }
-
-  // One room has a much faster way to the same answers.
-  groups = clashes.groups(items, order, gap)
-  if not groups.is_empty() { fail :required_clash(groups) }
-
-  stops = stops_for_one_room(items, order, gap)
-  ahead = routes.best_ahead(stops)
-  route = routes.best_route(stops, ahead)
-  picks = route.map(at => order[at])
-  proof route_is_allowed(items, order, gap, stops, route, picks)
-  proof no_set_beats_ahead(items, order, gap, stops, ahead)
-  proof set_wins_ties(items, order, gap, stops, route, picks)
-
-  losses = routes.losses(stops, ahead)
-  prove every at, loss in losses { is_loss(items, gap, ahead[0], order[at], loss) } by {
-    route_loss_is_loss(items, order, gap, stops, ahead[0], at, loss)
+  if rooms == 1 {
+    choose_for_one_room(items, order, gap)
+  } else {
+    choose_for_several_rooms(items, order, gap, rooms)
   }
-
-  rejected = rejections(items, order, picks, losses, gap)
-  Choice { rooms: List<Room>.filled(picks.size, 0), picks, total: ahead[0], rejected }
-}
-
-fn stops_for_one_room(items: [Item], order: [Size], gap: Int) -> List<Stop> {
-  proved require is_solvable(items, gap), is_in_time_order(items, order)
-  claim routes.is_row(result) and stands_for(result, items, order, gap)
-
-  var stops = stops_for(items, order, gap)
-  routes.bar_jumps(edit stops)
-  stops
-}
-
-// Explains each item that isn't a pick. `losses` has an entry for each position in `order`.
-fn rejections(
-  items: [Item],
-  order: [Size],
-  picks: [Size],
-  losses: [Total?],
-  gap: Int,
-) -> List<Rejection> {
-  proved require is_sound(items, gap), losses.size == order.size
-  proved require is_in_time_order(items, order), every index in 0..items.size { order.has(index) }
-  proved require is_in_time_order(items, picks), is_allowed(items, gap, picks)
-  claim are_the_rest(items, picks, result)
-  claim every each in result { are_blockers(items, gap, picks, each.item, each.blockers()) }
-  claim every each in result {
-    any at, index in order { each.item == index and each.loss == losses[at] }
-  }
-
-  is_picked = marks(items.size, picks)
-  picked = picks.map(pick => items[pick])
-  shared_picks = Frozen.of(copy picks)
-  var rejected = List<Rejection>()
-  for at, index in order {
-    invariant rejected.map(each => each.item) == order[..at].filter(other => not picks.has(other))
-
-    if is_picked[index] { continue }
-    (blockers_from, blockers_to) = timeline.clashing_range(picked, items[index], gap)
-    proof range_is_blockers(items, gap, picks, index, blockers_from, blockers_to)
-    rejected.push(Rejection {
-      item: index,
-      loss: losses[at],
-      picks: shared_picks,
-      blockers_from,
-      blockers_to,
-    })
-  }
-
-  rejected
-}
-
-// Returns a list that is true at each of `indexes`, and false elsewhere.
-fn marks(size: Size, indexes: [Size]) -> List<Bool> {
-  proved require every index in indexes { index < size }
-  claim result.size == size and every index in 0..size { result[index] == indexes.has(index) }
-
-  var is_marked = List.filled(size, false)
-  for index in indexes { is_marked[index] = true }
-  is_marked
 }

@@ -11,28 +11,6 @@ spec fn is_row_for(stops: [Stop], items: [Item], order: [Size], gap: Int) -> Boo
     and every index in 0..items.size { order.has(index) }
 }
 
-internal spec fn is_best(items: [Item], gap: Int, rooms: Int, picks: [Size], total: Int) -> Bool {
-  is_allowed_in(items, gap, picks, rooms)
-    and is_in_time_order(items, picks)
-    and total == worth(items, picks)
-    and is_unbeaten_in(items, gap, total, rooms)
-    and wins_ties_in(items, gap, picks, rooms)
-}
-
-internal spec fn are_explained(
-  items: [Item],
-  gap: Int,
-  rooms: Int,
-  picks: [Size],
-  total: Int,
-  rejected: [Rejection],
-) -> Bool {
-  are_the_rest(items, picks, rejected) and every each in rejected {
-    are_blockers_in(items, gap, picks, each.item, each.blockers(), rooms)
-      and is_loss_in(items, gap, total, each.item, each.loss, rooms)
-  }
-}
-
 // Whether just the stops of the items in `set` are taken.
 spec fn is_marked(order: [Size], set: [Int], is_taken: [Bool]) -> Bool {
   is_taken.size == order.size and every at, index in order { is_taken[at] == set.has(index) }

@@ -2,7 +2,15 @@
 
 part of bestspans
 
-fn choose_for_several(items: [Item], order: [Size], gap: Int, rooms: Int) -> Choice fails Problem {
+import ./allotting
+import ./contenders
+import ./crowds { covers, load, meet_where_busy, takes }
+import ./packing { Packing }
+import ./plans { Rival, is_feasible }
+import ./wishes { Stay }
+
+fn choose_for_several_rooms(items: [Item], order: [Size], gap: Int, rooms: Int) -> Choice
+    fails Problem {
   proved require is_sound(items, gap), rooms >= 1
   proved require is_in_time_order(items, order), every index in 0..items.size { order.has(index) }
   claim succeeds == is_solvable_in(items, gap, rooms)
