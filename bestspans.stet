@@ -12,7 +12,7 @@ must terminate
 // README.md calls the claims proved, so none may become a `tested claim`.
 must be proved
 
-part definitions, one_room, several_rooms
+part definitions, one_room, several_rooms, rejections
 part lemmas/sets, lemmas/one_room, lemmas/several_rooms
 
 import ./clashes { is_clash_report, required_clash }
@@ -47,19 +47,15 @@ pub type Rejection {
   // and with any more it would win. This is none if it doesn't fit with the required items.
   pub readonly loss: Total?,
 
-  // With one room, the blockers are a range of one shared list, since a list for each could take
-  // quadratic memory. With several they aren't next to each other, so each does have its own.
-  picks: Frozen<List<Size>>,
-  blockers_from: Size,
-  blockers_to: Size,
-} where blockers_from <= blockers_to <= picks.size
+  blocking: SharedSlice,
+}
 
 // Returns the picks that are in a crowd made of the item and picks, in time order. With one room,
 // those are the picks that clash with it.
 pub fn Rejection.blockers(self) -> [Size] {
   claim never panics
 
-  @picks[@blockers_from..@blockers_to]
+  @blocking.items()
 }
 
 // `required_clash` has every item that's in a crowd of required items. Those that share one,

@@ -36,7 +36,8 @@ fn choose_for_one_room(items: [Item], order: [Size], gap: Int) -> Choice fails P
     route_loss_is_loss(items, order, gap, stops, ahead[0], at, loss)
   }
 
-  rejected = rejections(items, order, picks, losses, gap)
+  is_taken = marks(stops.size, route)
+  rejected = rejections_for_one_room(items, order, gap, picks, is_taken, losses)
   Choice { rooms: List<Room>.filled(picks.size, 0), picks, total: ahead[0], rejected }
 }
 
@@ -47,45 +48,6 @@ fn stops_for_one_room(items: [Item], order: [Size], gap: Int) -> List<Stop> {
   var stops = stops_for(items, order, gap)
   routes.bar_jumps(edit stops)
   stops
-}
-
-// Explains each item that isn't a pick. `losses` has an entry for each position in `order`.
-fn rejections(
-  items: [Item],
-  order: [Size],
-  picks: [Size],
-  losses: [Total?],
-  gap: Int,
-) -> List<Rejection> {
-  proved require is_sound(items, gap), losses.size == order.size
-  proved require is_in_time_order(items, order), every index in 0..items.size { order.has(index) }
-  proved require is_in_time_order(items, picks), is_allowed(items, gap, picks)
-  claim are_the_rest(items, picks, result)
-  claim every each in result { are_blockers(items, gap, picks, each.item, each.blockers()) }
-  claim every each in result {
-    any at, index in order { each.item == index and each.loss == losses[at] }
-  }
-
-  is_picked = marks(items.size, picks)
-  picked = picks.map(pick => items[pick])
-  shared_picks = Frozen.of(copy picks)
-  var rejected = List<Rejection>()
-  for at, index in order {
-    invariant rejected.map(each => each.item) == order[..at].filter(other => not picks.has(other))
-
-    if is_picked[index] { continue }
-    (blockers_from, blockers_to) = timeline.clashing_range(picked, items[index], gap)
-    proof range_is_blockers(items, gap, picks, index, blockers_from, blockers_to)
-    rejected.push(Rejection {
-      item: index,
-      loss: losses[at],
-      picks: shared_picks,
-      blockers_from,
-      blockers_to,
-    })
-  }
-
-  rejected
 }
 
 // Returns a list that is true at each of `indexes`, and false elsewhere.

@@ -48,7 +48,7 @@ fn choose_for_several_rooms(items: [Item], order: [Size], gap: Int, rooms: Int) 
     there_are_rooms_enough(items, gap, rooms, picks, given, at)
   }
 
-  rejected = crowded_out(items, order, gap, stops, rooms, best)
+  rejected = rejections_for_several_rooms(items, order, gap, stops, rooms, best)
   Choice { picks, rooms: given, total, rejected }
 }
 
@@ -84,60 +84,6 @@ fn picks_and_total(order: [Size], stops: [Stop], is_taken: [Bool]) -> (List<Size
   }
 
   (picks, total)
-}
-
-// Explains each item that isn't in the packing.
-fn crowded_out(
-  items: [Item],
-  order: [Size],
-  gap: Int,
-  stops: [Stop],
-  rooms: Int,
-  best: Packing,
-) -> List<Rejection> {
-  proved require is_row_for(stops, items, order, gap), rooms >= 1, best.is_taken.size == stops.size
-  proved require packing.are_losses(stops, rooms, best.is_taken, best.losses)
-
-  spec picks = set_of(order, best.is_taken, order.size)
-  spec total = plans.value(stops, best.is_taken)
-
-  claim are_explained(items, gap, rooms, picks, total, result)
-
-  proof set_of_is_marked(items, order, best.is_taken, order.size)
-  blockers = crowds.blockers(stops, best.is_taken, rooms)
-  var rejected = List<Rejection>()
-  for at, index in order {
-    invariant rejected.map(each => each.item) == order[..at].filter(other => not picks.has(other))
-    invariant every each in rejected {
-      are_blockers_in(items, gap, picks, each.item, each.blockers(), rooms)
-        and is_loss_in(items, gap, total, each.item, each.loss, rooms)
-    }
-
-    if best.is_taken[at] { continue }
-    blocking = blockers[at].map(other => order[other])
-    proof blocking_stops_are_blockers(
-      items,
-      order,
-      gap,
-      stops,
-      rooms,
-      best.is_taken,
-      picks,
-      at,
-      blockers[at],
-      blocking,
-    )
-    proof stop_loss_is_loss(items, order, gap, stops, rooms, total, at, best.losses[at])
-    rejected.push(Rejection {
-      item: index,
-      loss: best.losses[at],
-      blockers_from: 0,
-      blockers_to: blocking.size,
-      picks: Frozen.of(blocking),
-    })
-  }
-
-  rejected
 }
 
 fn give_rooms(items: [Item], picks: [Size], gap: Int, rooms: Int) -> List<Room> {

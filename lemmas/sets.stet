@@ -24,6 +24,11 @@ internal spec fn are_explained(
   }
 }
 
+// Whether just the stops of the items in `set` are taken.
+spec fn is_marked(order: [Size], set: [Int], is_taken: [Bool]) -> Bool {
+  is_taken.size == order.size and every at, index in order { is_taken[at] == set.has(index) }
+}
+
 // The positions in `order` of a set's items.
 spec fn route_of(order: [Size], set: [Int]) -> [Int] {
   claim every at in result { 0 <= at < order.size and set.has(order[at]) }

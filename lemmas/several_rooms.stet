@@ -11,11 +11,6 @@ spec fn is_row_for(stops: [Stop], items: [Item], order: [Size], gap: Int) -> Boo
     and every index in 0..items.size { order.has(index) }
 }
 
-// Whether just the stops of the items in `set` are taken.
-spec fn is_marked(order: [Size], set: [Int], is_taken: [Bool]) -> Bool {
-  is_taken.size == order.size and every at, index in order { is_taken[at] == set.has(index) }
-}
-
 spec fn rival_of(order: [Size], set: [Int]) -> Rival {
   opaque
 
