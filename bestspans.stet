@@ -15,9 +15,9 @@ must be proved
 part definitions, one_room, several_rooms, rejections
 part lemmas/sets, lemmas/one_room, lemmas/several_rooms
 
+import ./allotting
 import ./clashes { is_clash_report, required_clash }
 import ./fitting { Crowd, fits, is_crowd, required_indexes, share_crowd }
-import ./occupancy
 import ./rows { Stop, leads_forward, stands_for, stops_for }
 import ./timeline { clash, comes_before, is_in_time_order, is_sound, precedes }
 
@@ -27,7 +27,7 @@ import ./timeline { clash, comes_before, is_in_time_order, is_sound, precedes }
 pub type Item = timeline.Item
 
 // A room's number, which is any Int from 0 up.
-pub type Room = occupancy.Room
+pub type Room = allotting.Room
 
 // A sum of values. It's an i128, so no list of items can overflow it.
 pub type Total = rows.Total

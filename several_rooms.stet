@@ -2,12 +2,10 @@
 
 part of bestspans
 
-import ./allotting
 import ./contenders
 import ./crowds { covers, load, meet_where_busy, takes }
 import ./packing { Packing }
 import ./plans { Rival, is_feasible }
-import ./wishes { Stay }
 
 fn choose_for_several_rooms(items: [Item], order: [Size], gap: Int, rooms: Int) -> Choice
     fails Problem {
@@ -43,7 +41,7 @@ fn choose_for_several_rooms(items: [Item], order: [Size], gap: Int, rooms: Int) 
   (picks, total) = picks_and_total(order, stops, best.is_taken)
   proof packing_is_best(items, order, gap, stops, rooms, best.is_taken, picks)
 
-  given = give_rooms(items, picks, gap, rooms)
+  given = allotting.give_rooms(items, picks, gap, rooms)
   prove every at, room in given { room < rooms } by {
     there_are_rooms_enough(items, gap, rooms, picks, given, at)
   }
@@ -84,31 +82,4 @@ fn picks_and_total(order: [Size], stops: [Stop], is_taken: [Bool]) -> (List<Size
   }
 
   (picks, total)
-}
-
-fn give_rooms(items: [Item], picks: [Size], gap: Int, rooms: Int) -> List<Room> {
-  proved require is_sound(items, gap), is_in_time_order(items, picks)
-  claim are_right_rooms(items, gap, picks, result, rooms)
-
-  stays = stays_for(items, picks, gap, rooms)
-  given = allotting.allot(stays, rooms)
-  prove every at in 0..picks.size { has_right_room(items, gap, picks, given, at, rooms) } by {
-    stay_room_is_pick_room(items, gap, rooms, picks, stays, given, at)
-  }
-
-  given
-}
-
-fn stays_for(items: [Item], picks: [Size], gap: Int, rooms: Int) -> List<Stay> {
-  proved require is_sound(items, gap), is_in_time_order(items, picks)
-  claim are_stays_for(result, items, picks, gap, rooms)
-
-  stops = stops_for(items, picks, gap)
-  List.filled_by(picks.size, at => {
-    Stay { next: stops[at].next, preferred: existing(items[picks[at]].preferred_room, rooms) }
-  })
-}
-
-fn existing(room: Int?, rooms: Int) -> Room? {
-  if room is some(number) and 0 <= number < rooms { number } else { none }
 }

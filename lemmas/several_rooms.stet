@@ -415,30 +415,6 @@ proof fn blocking_stops_are_blockers(
   timeline.same_in_time_order(items, blockers, expected)
 }
 
-spec fn are_stays_for(stays: [Stay], items: [Item], picks: [Size], gap: Int, rooms: Int) -> Bool {
-  stays.size == picks.size and allotting.lead_forward(stays) and every at, stay in stays {
-    (stay.preferred else -1) == (preference(items, picks[at], rooms) else -1)
-      and every later in at + 1..picks.size {
-        (later < stay.next) == picks_clash(items, gap, picks, at, later)
-      }
-  }
-}
-
-proof fn stay_room_is_pick_room(
-  items: [Item],
-  gap: Int,
-  rooms: Int,
-  picks: [Size],
-  stays: [Stay],
-  given: [Int],
-  at: Int,
-) {
-  require are_stays_for(stays, items, picks, gap, rooms), given.size == picks.size
-  require 0 <= at < picks.size, allotting.is_right_room(stays, given, at, given[at], rooms)
-  require given[at] >= 0
-  claim has_right_room(items, gap, picks, given, at, rooms)
-}
-
 // A preferred or spare room exists. Below any other, each room has an earlier pick that clashes
 // with this one, and those all clash with each other.
 proof fn there_are_rooms_enough(
