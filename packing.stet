@@ -1,18 +1,18 @@
 // Finds the best set of stops for several rooms, and what insisting on each other stop would cost.
+// Searching is slow, so each stage before the last leaves it less to do:
 //
-// It keeps a rent for each position, which is 0 unless every room is in use there. An optional stop
-// is taken if it's worth more than the rent for all that it covers, and left out if it's worth
-// less. No other set that fits can then be worth more.
+// 1. contenders.stet leaves out the stops that don't fit with the required ones.
+// 2. parts.stet splits the rest into parts that don't clash with one another.
+// 3. uncontested.stet packs each part whose stops all fit.
+// 4. offers.stet packs each other part, by searching.
 
-part lemmas/packing
-
-import ./crowds { load, takes }
-import ./plans {
-  Move, Plan, Rival, Venue, cost_at, is_feasible, is_open, is_priced, is_venue, is_whole, value,
-  value_among, value_at,
-}
-import ./rows { Gain, Stop, Total, leads_forward }
-import ./searches { Search, no_limit }
+import ./contenders
+import ./crowds { required, takes }
+import ./offers
+import ./parts
+import ./plans { Rival, is_feasible, value }
+import ./rows { Stop, Total, leads_forward }
+import ./uncontested
 
 pub data Packing {
   is_taken: List<Bool>,
@@ -23,114 +23,40 @@ pub data Packing {
 }
 
 pub fn best(stops: [Stop], rooms: Int) -> Packing {
-  proved require leads_forward(stops), is_feasible(stops, rooms, crowds.required(stops))
+  proved require leads_forward(stops), is_feasible(stops, rooms, required(stops)), rooms >= 1
   claim is_best_packing(stops, rooms, result.is_taken, result.losses)
 
-  all = List.filled(stops.size, true)
-  if crowds.loads(stops, all).any(covering => covering > rooms) {
-    return best_by_offers(stops, rooms)
-  }
-
-  // No stop is in another's way, so only one that's a cost is left out.
-  found = Packing {
-    is_taken: stops.map(stop => stop.value >= 0 or stop.freedom is :required),
-    losses: List<Total?>.filled_by(stops.size, at => -i128(stops[at].value)),
-  }
-
-  proof only_costs_are_left_out(stops, rooms, all, found)
+  sieve = contenders.sieve_for(stops, rooms)
+  row = contenders.kept_row(stops, sieve)
+  proof contenders.sets_match(stops, row, rooms, sieve, required(stops), required(row))
+  packed = pack_each_part(row, rooms)
+  found = contenders.with_the_rest(packed, sieve)
+  proof contenders.packing_stays_best(stops, row, rooms, sieve, found, packed)
   found
 }
 
-fn best_by_offers(stops: [Stop], rooms: Int) -> Packing {
-  proved require leads_forward(stops), is_feasible(stops, rooms, crowds.required(stops))
+fn pack_each_part(stops: [Stop], rooms: Int) -> Packing {
+  proved require leads_forward(stops), is_feasible(stops, rooms, required(stops))
   claim is_best_packing(stops, rooms, result.is_taken, result.losses)
 
-  venue = Venue(stops, rooms)
-  is_required = stops.map(stop => stop.freedom is :required)
-  var plan = Plan { loads: crowds.loads(stops, is_required), is_taken: is_required }
-  var rents = List<Gain>.filled(stops.size + 1, 0), search = Search(venue)
+  var found = Packing { is_taken: [], losses: [] }, from: Size = 0
+  while from < stops.size {
+    // No stop jumps over `from`, and those before it have their best packing.
+    invariant from <= stops.size
+      and leads_forward(stops[..from])
+      and is_best_packing(stops[..from], rooms, found.is_taken, found.losses)
+    decreases stops.size - from
 
-  // After each offer, the plan is the best that has no optional stop before that one.
-  for at in reverse 0..stops.size {
-    // The rents account for every stop that's been offered, and the others are as they began.
-    invariant is_whole(venue, plan) and is_priced(venue, plan, rents, at)
-    invariant every earlier in 0..at {
-      plan.is_taken[earlier] == (stops[earlier].freedom is :required)
-    }
+    to = parts.part_end(stops, from)
+    row = parts.own_row(stops, from, to)
+    proof parts.required_stops_fit_in_part(stops, rooms, from, to, row)
+    packed = uncontested.pack(row, rooms) else offers.pack(row, rooms)
 
-    invariant every rent in rents { rent <= (stops.size - at) * (1 << 63) }
-
-    offer(venue, at, edit plan, edit rents, edit search)
-  }
-
-  // Offering them all again gains nothing, but lets the earlier stops win their ties.
-  for at in 0..stops.size {
-    // An offer only changes later stops, so a tie that's been won stays won.
-    invariant wins_ties_before(stops, rooms, plan.is_taken, at)
-    invariant is_whole(venue, plan) and is_priced(venue, plan, rents, 0)
-    invariant every rent in rents { rent <= (stops.size + at) * (1 << 63) }
-
-    spec before = plan
-    offer(venue, at, edit plan, edit rents, edit search)
-    proof one_more_tie_is_won(venue, before, plan, at)
-  }
-
-  proof plans.priced_plan_is_best(venue, plan, rents)
-  Packing { losses: losses(venue, plan, rents), is_taken: plan.is_taken }
-}
-
-// Takes stop `at`, if changes to the later stops can make room for it without losing any value.
-fn offer(venue: Venue, at: Size, edit plan: Plan, edit rents: [Gain], edit search: Search) {
-  proved require is_venue(venue), at < venue.stops.size, search.slots.size == venue.stops.size + 1
-  proved require is_whole(venue, plan), is_priced(venue, plan, rents, at + 1)
-  proved require every rent in rents { rent <= 1 << 118 }
-  claim is_whole(venue, plan) and search.slots.size == venue.stops.size + 1
-  claim is_after_offer(venue, old plan, plan, at)
-  claim if not (old plan).is_taken[at] or venue.stops[at].freedom is :required {
-    is_priced(venue, plan, rents, at)
-  }
-
-  claim if is_priced(venue, old plan, old rents, 0) { is_priced(venue, plan, rents, 0) }
-  claim every k, rent in rents { rent <= (old rents)[k] + (1 << 63) }
-
-  if plan.is_taken[at] { return }
-  cost = search.run(venue, plan, rents, at, first: at + 1, limit: 0)
-  proof searches.no_way_is_cheaper(search, venue, plan, rents, at, at + 1, cost else 1)
-  proof plans.rents_rise(venue, plan, rents, at + 1, at, venue.stops[at].next)
-  if cost is not none {
-    proof searches.cost_is_given_up(search, venue, rents, at, search.visits.size - 1)
-    search.make_moves(venue, edit plan)
-    proof earlier_stops_stay(search, venue, old plan, plan, at)
-  }
-
-  raise_rents(search, cost else 0, edit rents)
-}
-
-// Makes each move that the search found cost 0, so that undoing it later won't cost less than 0.
-fn raise_rents(search: Search, cap: Total, edit rents: [Gain]) {
-  proved require search.is_indexed(), search.slots.size == rents.size
-  proved require every visit in search.visits { -(1 << 63) <= visit.cost <= cap <= 0 }
-  proved require every rent in rents { rent <= 1 << 118 }
-  claim every at, rent in rents { rent == (old rents)[at] + search.saving(cap, at) }
-
-  for slot, visit in search.visits {
-    invariant every at, rent in rents {
-      rent == (old rents)[at] + if search.slots[at] < slot { search.saving(cap, at) } else { 0 }
-    }
-
-    rents[visit.to] += cap - visit.cost
-  }
-}
-
-fn losses(venue: Venue, plan: Plan, rents: [Gain]) -> List<Total?> {
-  proved require is_venue(venue), is_whole(venue, plan), is_priced(venue, plan, rents, 0)
-  claim are_losses(venue.stops, venue.rooms, plan.is_taken, result)
-
-  var found = List<Total?>.filled(venue.stops.size, 0), search = Search(venue)
-  for at, is_taken in plan.is_taken {
-    if is_taken { continue }
-    found[at] = search.run(venue, plan, rents, at, first: 0, limit: no_limit)
-    proof search_gives_loss(search, venue, plan, rents, at, found[at])
+    spec before = found
+    found.is_taken.extend(packed.is_taken)
+    found.losses.extend(packed.losses)
+    proof parts.packings_join(stops[..to], stops[..from], row, rooms, found, before, packed)
+    from = to
   }
 
   found

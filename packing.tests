@@ -1,23 +1,15 @@
 import ./rows { row }
 
-test "a stop that was pushed out comes back once its rival is dropped" {
-  // Stop 2 pushes out stop 4, and is then pushed out by stop 0.
-  packing = best(row([(3, 9), (3, 9), (5, 5), (5, 9), (5, 4)]), 2)
-  expect packing.is_taken == [true, true, false, true, true]
-  expect packing.losses[2] == 8
+test "a stop that's ruled out can't win at any value, and those around it still compete" {
+  stops = row([(7, 99), (3, 0), (3, 0), (6, 1), (6, 5), (7, 3), (7, 2)], required: [1, 2])
+  found = best(stops, 2)
+  expect found.is_taken == [false, true, true, false, true, true, true]
+  expect found.losses[0] is none and found.losses[3] == 2
 }
 
-test "the earlier stops win a tie, and the last has a loss of 0" {
-  packing = best(row([(3, 5), (3, 5), (3, 5)]), 2)
-  expect packing.is_taken == [true, true, false] and packing.losses[2] == 0
-}
-
-test "required stops stay at any cost, and one that can't join them can't win at any value" {
-  packing = best(row([(3, 99), (3, -5), (3, -5)], required: [1, 2]), 2)
-  expect packing.is_taken == [false, true, true] and packing.losses[0] is none
-}
-
-test "if all the stops fit, only an optional one that's a cost is left out" {
-  packing = best(row([(4, 0), (4, -5), (4, Int.min_value()), (4, 7)], required: [1]), 4)
-  expect packing.is_taken == [true, true, false, true] and packing.losses[2] == i128(1) << 63
+test "each part has its own picks and losses" {
+  stops = row([(3, 1), (3, 5), (3, 3), (4, -2), (7, 9), (7, 4), (7, 0)], required: [6])
+  found = pack_each_part(stops, 2)
+  expect found.is_taken == [false, true, true, false, true, false, true]
+  expect found.losses[0] == 2 and found.losses[3] == 2 and found.losses[5] == 5
 }

@@ -1,8 +1,13 @@
-// Chooses for two rooms or more.
+// Chooses for two rooms or more, in these steps:
+//
+// 1. rows.stet turns the items into stops.
+// 2. crowds.stet and clashes.stet find any required items that don't fit, and then the call fails.
+// 3. packing.stet finds the picks and the losses, in stages that it lists.
+// 4. allotting.stet gives the picks their rooms.
+// 5. rejections.stet explains the other items.
 
 part of bestspans
 
-import ./contenders
 import ./crowds { covers, load, meet_where_busy, takes }
 import ./packing { Packing }
 import ./plans { Rival, is_feasible }
@@ -37,7 +42,7 @@ fn choose_for_several_rooms(items: [Item], order: [Size], gap: Int, rooms: Int) 
     required_indexes(items),
     crowds.required(stops),
   )
-  best = contenders.best(stops, rooms)
+  best = packing.best(stops, rooms)
   (picks, total) = picks_and_total(order, stops, best.is_taken)
   proof packing_is_best(items, order, gap, stops, rooms, best.is_taken, picks)
 

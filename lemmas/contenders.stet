@@ -3,21 +3,6 @@
 
 part of contenders
 
-// Whether `kept` lists the positions that `is_kept` marks, and `ranks` counts those before each
-// one.
-spec fn Sieve.is_sound(self) -> Bool {
-  @ranks.size == @is_kept.size + 1
-    and @ranks[0] == 0
-    and @ranks[@is_kept.size] == @kept.size
-    and (every j in 0..@ranks.size {
-      every i in 0..j { @ranks[i] <= @ranks[j] }
-    })
-    and (every rank, at in @kept { at < @is_kept.size and @is_kept[at] and @ranks[at] == rank })
-    and every at, is_in in @is_kept {
-      @ranks[at + 1] == @ranks[at] + Int(is_in) and (not is_in or @kept.get(@ranks[at]) == at)
-    }
-}
-
 spec fn is_kept_row(row: [Stop], stops: [Stop], sieve: Sieve) -> Bool {
   sieve.is_sound()
     and sieve.is_kept.size == stops.size
@@ -29,12 +14,12 @@ spec fn is_kept_row(row: [Stop], stops: [Stop], sieve: Sieve) -> Bool {
 }
 
 // Whether `wide` takes the same stops from the whole row as `narrow` does from those that are kept.
-spec fn Sieve.matches(self, wide: [Bool], narrow: [Bool]) -> Bool {
-  require @is_sound()
+spec fn take_alike(sieve: Sieve, wide: [Bool], narrow: [Bool]) -> Bool {
+  require sieve.is_sound()
 
-  wide.size == @is_kept.size
-    and narrow.size == @kept.size
-    and every at, is_in in wide { is_in == (@is_kept[at] and takes(narrow, @ranks[at])) }
+  wide.size == sieve.is_kept.size and narrow.size == sieve.kept.size and every at, is_in in wide {
+    is_in == (sieve.is_kept[at] and takes(narrow, sieve.ranks[at]))
+  }
 }
 
 proof fn sums_match(
@@ -45,7 +30,7 @@ proof fn sums_match(
   narrow: [Bool],
   count: Int,
 ) {
-  require is_kept_row(row, stops, sieve), sieve.matches(wide, narrow), 0 <= count <= stops.size
+  require is_kept_row(row, stops, sieve), take_alike(sieve, wide, narrow), 0 <= count <= stops.size
   claim value_among(stops, wide, count) == value_among(row, narrow, sieve.ranks[count])
 
   if count > 0 { sums_match(stops, row, sieve, wide, narrow, count - 1) }
@@ -61,7 +46,7 @@ proof fn loads_match(
   position: Int,
   count: Int,
 ) {
-  require is_kept_row(row, stops, sieve), sieve.matches(wide, narrow)
+  require is_kept_row(row, stops, sieve), take_alike(sieve, wide, narrow)
   require 0 <= position < stops.size, 0 <= count <= stops.size
 
   wide_load = load_among(stops, wide, position, count)
@@ -74,7 +59,7 @@ proof fn loads_match(
   }
 }
 
-proof fn sets_match(
+pub proof fn sets_match(
   stops: [Stop],
   row: [Stop],
   rooms: Int,
@@ -82,7 +67,7 @@ proof fn sets_match(
   wide: [Bool],
   narrow: [Bool],
 ) {
-  require is_kept_row(row, stops, sieve), sieve.matches(wide, narrow), rooms >= 1
+  require is_kept_row(row, stops, sieve), take_alike(sieve, wide, narrow), rooms >= 1
   require crowds.are_fitting(stops, rooms, sieve.is_kept)
   claim is_feasible(stops, rooms, wide) == is_feasible(row, rooms, narrow)
   claim value(stops, wide) == value(row, narrow)
@@ -119,7 +104,7 @@ spec fn narrowed(stops: [Stop], row: [Stop], rooms: Int, sieve: Sieve, wide: [Bo
     crowds.are_fitting(stops, rooms, sieve.is_kept),
     rooms >= 1
   require is_feasible(stops, rooms, wide)
-  claim sieve.matches(wide, result.is_taken) and is_feasible(row, rooms, result.is_taken)
+  claim take_alike(sieve, wide, result.is_taken) and is_feasible(row, rooms, result.is_taken)
   claim value(row, result.is_taken) == value(stops, wide)
 
   prove every at, is_in in wide {
@@ -133,15 +118,15 @@ spec fn narrowed(stops: [Stop], row: [Stop], rooms: Int, sieve: Sieve, wide: [Bo
   narrow
 }
 
-spec fn Sieve.widened(self, narrow: [Bool]) -> Rival {
+spec fn widened(sieve: Sieve, narrow: [Bool]) -> Rival {
   opaque
 
-  require @is_sound(), narrow.size == @kept.size
-  claim @matches(result.is_taken, narrow)
+  require sieve.is_sound(), narrow.size == sieve.kept.size
+  claim take_alike(sieve, result.is_taken, narrow)
 
   Rival {
-    is_taken: range_list(0, @is_kept.size)
-      .map(at => takes(@is_kept, at) and takes(narrow, @ranks[at])),
+    is_taken: range_list(0, sieve.is_kept.size)
+      .map(at => takes(sieve.is_kept, at) and takes(narrow, sieve.ranks[at])),
   }
 }
 
@@ -152,7 +137,9 @@ proof fn first_differences_match(
   other_wide: [Bool],
   other_narrow: [Bool],
 ) {
-  require sieve.is_sound(), sieve.matches(wide, narrow), sieve.matches(other_wide, other_narrow)
+  require sieve.is_sound(),
+    take_alike(sieve, wide, narrow),
+    take_alike(sieve, other_wide, other_narrow)
   require packing.differs_first(narrow, other_narrow, narrow.size)
   claim packing.differs_first(wide, other_wide, wide.size)
 
@@ -196,11 +183,11 @@ proof fn loss_stays(
       plans.can_take(stops, rooms, at, value(row, narrow.is_taken))
     }
   } by {
-    sets_match(stops, row, rooms, sieve, sieve.widened(narrow.is_taken).is_taken, narrow.is_taken)
+    sets_match(stops, row, rooms, sieve, widened(sieve, narrow.is_taken).is_taken, narrow.is_taken)
   }
 }
 
-proof fn packing_stays_best(
+pub proof fn packing_stays_best(
   stops: [Stop],
   row: [Stop],
   rooms: Int,
@@ -212,7 +199,7 @@ proof fn packing_stays_best(
     crowds.are_fitting(stops, rooms, sieve.is_kept),
     rooms >= 1
   require is_best_packing(row, rooms, narrow.is_taken, narrow.losses)
-  require sieve.matches(wide.is_taken, narrow.is_taken), wide.losses.size == stops.size
+  require take_alike(sieve, wide.is_taken, narrow.is_taken), wide.losses.size == stops.size
   require every at, loss in wide.losses {
     if sieve.is_kept[at] { loss == narrow.losses[sieve.ranks[at]] } else { loss is none }
   }

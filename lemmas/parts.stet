@@ -173,7 +173,7 @@ proof fn back_loss_stays(
   }
 }
 
-proof fn packings_join(
+pub proof fn packings_join(
   whole: [Stop],
   front: [Stop],
   back: [Stop],
@@ -236,7 +236,13 @@ proof fn early_loads_stay(stops: [Stop], to: Int, position: Int, count: Int) {
   if count > 0 { early_loads_stay(stops, to, position, count - 1) }
 }
 
-proof fn required_stops_fit_in_part(stops: [Stop], rooms: Int, from: Int, to: Int, row: [Stop]) {
+pub proof fn required_stops_fit_in_part(
+  stops: [Stop],
+  rooms: Int,
+  from: Int,
+  to: Int,
+  row: [Stop],
+) {
   require 0 <= from <= to <= stops.size, is_joined(stops[..to], stops[..from], row)
   require is_feasible(stops, rooms, required(stops))
   claim is_feasible(row, rooms, required(row))

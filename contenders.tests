@@ -1,8 +1,0 @@
-import ./rows { row }
-
-test "a stop that's ruled out can't win at any value, and those around it still compete" {
-  stops = row([(7, 99), (3, 0), (3, 0), (6, 1), (6, 5), (7, 3), (7, 2)], required: [1, 2])
-  found = best(stops, 2)
-  expect found.is_taken == [false, true, true, false, true, true, true]
-  expect found.losses[0] is none and found.losses[3] == 2
-}
