@@ -17,8 +17,8 @@ import ./uncontested
 pub data Packing {
   is_taken: List<Bool>,
 
-  // This is none for a stop that doesn't fit with the required ones, and means nothing for one
-  // that's taken.
+  // What insisting on each stop would cost. That's 0 for one that's taken, and none for one that
+  // doesn't fit with the required ones.
   losses: List<Total?>,
 }
 
@@ -93,7 +93,11 @@ pub spec fn differs_first(is_taken: [Bool], other: [Bool], count: Int) -> Bool {
 
 pub spec fn are_losses(stops: [Stop], rooms: Int, is_taken: [Bool], found: [Total?]) -> Bool {
   found.size == stops.size and every at, loss in found {
-    takes(is_taken, at) or is_stop_loss(stops, rooms, value(stops, is_taken), at, loss)
+    if takes(is_taken, at) {
+      loss == 0
+    } else {
+      is_stop_loss(stops, rooms, value(stops, is_taken), at, loss)
+    }
   }
 }
 

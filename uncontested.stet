@@ -16,11 +16,12 @@ pub fn pack(stops: [Stop], rooms: Int) -> Packing? {
   if crowds.loads(stops, all).any(covering => covering > rooms) { return none }
 
   // No stop is in another's way, so only one that's a cost is left out.
-  found = Packing {
-    is_taken: stops.map(stop => stop.value >= 0 or stop.freedom is :required),
-    losses: List<Total?>.filled_by(stops.size, at => -i128(stops[at].value)),
-  }
+  is_taken = stops.map(stop => stop.value >= 0 or stop.freedom is :required)
+  losses = List<Total?>.filled_by(stops.size, at => {
+    if is_taken[at] { 0 } else { -i128(stops[at].value) }
+  })
 
+  found = Packing { is_taken, losses }
   proof only_costs_are_left_out(stops, rooms, all, found)
   found
 }

@@ -5,5 +5,5 @@ test "if all the stops fit, only an optional one that's a cost is left out" {
   expect pack(stops, 3) is none
 
   found = pack(stops, 4) else panic("they all fit")
-  expect found.is_taken == [true, true, false, true] and found.losses[2] == i128(1) << 63
+  expect found.is_taken == [true, true, false, true] and found.losses == [0, 0, i128(1) << 63, 0]
 }

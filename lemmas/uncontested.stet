@@ -25,7 +25,9 @@ proof fn only_costs_are_left_out(stops: [Stop], rooms: Int, all: [Bool], found: 
 
   require is_feasible(stops, rooms, all), every is_in in all { is_in }
   require leaves_out_costs(stops, ours), found.losses.size == stops.size
-  require every at, loss in found.losses { loss is some(lost) and lost == -stops[at].value }
+  require every at, loss in found.losses {
+    loss is some(lost) and lost == if ours[at] { 0 } else { -stops[at].value }
+  }
 
   claim is_best_packing(stops, rooms, ours, found.losses)
 
