@@ -4,10 +4,10 @@
 
 part lemmas/contenders
 
-import ./crowds { load, load_among, required, takes }
+import ./crowds { load, load_among, takes }
 import ./packing { Packing, is_best_packing, is_stop_loss }
 import ./plans { Rival, is_feasible, value, value_among }
-import ./rows { Stop, Total, leads_forward }
+import ./rows { Stop, Total, leads_forward, required }
 import ./sieves { Sieve }
 
 // Keeps the required stops, and each that would fit with them.

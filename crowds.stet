@@ -7,7 +7,7 @@
 part lemmas/crowds
 
 import ./clashes
-import ./rows { Stop, leads_forward }
+import ./rows { Stop, leads_forward, required }
 import ./timeline { Item }
 
 // Returns how many of the taken stops cover each position.
@@ -40,7 +40,7 @@ pub fn cut_to_crowds(stops: [Stop], rooms: Int) -> List<Item> {
   proved require leads_forward(stops)
   claim timeline.is_sound(result, 0) and are_cut_to_crowds(stops, rooms, result)
 
-  is_required = stops.map(stop => stop.freedom is :required)
+  is_required = rows.mark_required(stops)
   ends = busy_ends(stops, is_required, rooms)
 
   List.filled_by(stops.size, at => {
@@ -54,7 +54,7 @@ pub fn fit_with_required(stops: [Stop], rooms: Int) -> List<Bool> {
   proved require leads_forward(stops), rooms >= 1
   claim are_fitting(stops, rooms, result)
 
-  is_required = stops.map(stop => stop.freedom is :required)
+  is_required = rows.mark_required(stops)
   ends = busy_ends(stops, is_required, rooms - 1)
   List.filled_by(stops.size, at => is_required[at] or ends[at] == at)
 }
@@ -198,8 +198,6 @@ pub spec fn is_rising(positions: [Int]) -> Bool {
     every i in 0..j { positions[i] < positions[j] }
   }
 }
-
-pub spec fn required(stops: [Stop]) -> [Bool] { stops.map(stop => stop.freedom is :required) }
 
 pub spec fn are_fitting(stops: [Stop], rooms: Int, do_fit: [Bool]) -> Bool {
   do_fit.size == stops.size and every at, stop in stops {

@@ -11,15 +11,15 @@ import ./packing { Packing, are_losses, is_best_packing, is_stop_loss, wins_ties
 import ./plans {
   Move, Plan, Rival, Venue, is_feasible, is_open, is_priced, is_venue, is_whole, value,
 }
-import ./rows { Gain, Stop, Total, leads_forward }
+import ./rows { Gain, Stop, Total, leads_forward, required }
 import ./searches { Search, no_limit }
 
 pub fn pack(stops: [Stop], rooms: Int) -> Packing {
-  proved require leads_forward(stops), is_feasible(stops, rooms, crowds.required(stops))
+  proved require leads_forward(stops), is_feasible(stops, rooms, required(stops))
   claim is_best_packing(stops, rooms, result.is_taken, result.losses)
 
   venue = Venue(stops, rooms)
-  is_required = stops.map(stop => stop.freedom is :required)
+  is_required = rows.mark_required(stops)
   var plan = Plan { loads: crowds.loads(stops, is_required), is_taken: is_required }
   var rents = List<Gain>.filled(stops.size + 1, 0), search = Search(venue)
 

@@ -7,11 +7,11 @@
 // 4. offers.stet packs each other part, by searching.
 
 import ./contenders
-import ./crowds { required, takes }
+import ./crowds { takes }
 import ./offers
 import ./parts
 import ./plans { Rival, is_feasible, value }
-import ./rows { Stop, Total, leads_forward }
+import ./rows { Stop, Total, leads_forward, required }
 import ./uncontested
 
 pub data Packing {

@@ -3,10 +3,10 @@
 
 part lemmas/parts
 
-import ./crowds { load, load_among, required, takes }
+import ./crowds { load, load_among, takes }
 import ./packing { Packing, is_best_packing, is_stop_loss }
 import ./plans { Rival, can_take, is_feasible, is_most, value, value_among }
-import ./rows { Stop, Total, leads_forward }
+import ./rows { Stop, Total, leads_forward, required }
 
 // Returns the first position after `from` that no stop from there on jumps over.
 pub fn part_end(stops: [Stop], from: Size) -> Size {

@@ -43,7 +43,16 @@ pub fn stops_for(items: [Item], order: [Size], gap: Int) -> List<Stop> {
   stops
 }
 
+// Returns whether each stop is required.
+pub fn mark_required(stops: [Stop]) -> List<Bool> {
+  claim result == required(stops)
+
+  stops.map(stop => stop.freedom is :required)
+}
+
 // The claims above are written in terms of these definitions.
+
+pub spec fn required(stops: [Stop]) -> [Bool] { stops.map(stop => stop.freedom is :required) }
 
 pub spec fn leads_forward(stops: [Stop]) -> Bool {
   every at, stop in stops { at < stop.next <= stops.size }

@@ -40,7 +40,7 @@ fn choose_for_several_rooms(items: [Item], order: [Size], gap: Int, rooms: Int) 
     stops,
     rooms,
     required_indexes(items),
-    crowds.required(stops),
+    rows.required(stops),
   )
   best = packing.best(stops, rooms)
   (picks, total) = picks_and_total(order, stops, best.is_taken)

@@ -205,7 +205,7 @@ proof fn stand_ins_clash_alike(
       stops,
       rooms,
       required_indexes(items),
-      crowds.required(stops),
+      rows.required(stops),
       a,
       b,
     )
