@@ -14,6 +14,16 @@ import ./plans {
 import ./rows { Gain, Stop, Total, leads_forward, required }
 import ./searches { Search, no_limit }
 
+// An offer is taken if it gives up no value, so that the stop that's offered wins a tie.
+const offer_limit: Total = 0
+
+// An offer raises a rent by no more than its stop's value, which is an Int.
+const max_rise: Total = 1 << 63
+
+// This is half the largest Gain, so one more rise can't overflow. No rent gets this high, since a
+// list has at most 2^48 stops, and each is offered twice.
+const max_rent: Total = 1 << 118
+
 pub fn pack(stops: [Stop], rooms: Int) -> Packing {
   proved require leads_forward(stops), is_feasible(stops, rooms, required(stops))
   claim is_best_packing(stops, rooms, result.is_taken, result.losses)
@@ -31,7 +41,7 @@ pub fn pack(stops: [Stop], rooms: Int) -> Packing {
       plan.is_taken[earlier] == (stops[earlier].freedom is :required)
     }
 
-    invariant every rent in rents { rent <= (stops.size - at) * (1 << 63) }
+    invariant every rent in rents { rent <= (stops.size - at) * max_rise }
 
     offer(venue, at, edit plan, edit rents, edit search)
   }
@@ -41,7 +51,7 @@ pub fn pack(stops: [Stop], rooms: Int) -> Packing {
     // An offer only changes later stops, so a tie that's been won stays won.
     invariant wins_ties_before(stops, rooms, plan.is_taken, at)
     invariant is_whole(venue, plan) and is_priced(venue, plan, rents, 0)
-    invariant every rent in rents { rent <= (stops.size + at) * (1 << 63) }
+    invariant every rent in rents { rent <= (stops.size + at) * max_rise }
 
     spec before = plan
     offer(venue, at, edit plan, edit rents, edit search)
@@ -56,7 +66,7 @@ pub fn pack(stops: [Stop], rooms: Int) -> Packing {
 fn offer(venue: Venue, at: Size, edit plan: Plan, edit rents: [Gain], edit search: Search) {
   proved require is_venue(venue), at < venue.stops.size, search.slots.size == venue.stops.size + 1
   proved require is_whole(venue, plan), is_priced(venue, plan, rents, at + 1)
-  proved require every rent in rents { rent <= 1 << 118 }
+  proved require every rent in rents { rent <= max_rent }
   claim is_whole(venue, plan) and search.slots.size == venue.stops.size + 1
   claim is_after_offer(venue, old plan, plan, at)
   claim if not (old plan).is_taken[at] or venue.stops[at].freedom is :required {
@@ -64,11 +74,21 @@ fn offer(venue: Venue, at: Size, edit plan: Plan, edit rents: [Gain], edit searc
   }
 
   claim if is_priced(venue, old plan, old rents, 0) { is_priced(venue, plan, rents, 0) }
-  claim every k, rent in rents { rent <= (old rents)[k] + (1 << 63) }
+  claim every k, rent in rents { rent <= (old rents)[k] + max_rise }
 
   if plan.is_taken[at] { return }
-  cost = search.run(venue, plan, rents, at, first: at + 1, limit: 0)
-  proof searches.no_way_is_cheaper(search, venue, plan, rents, at, at + 1, cost else 1)
+  cost = search.run(venue, plan, rents, at, first: at + 1, limit: offer_limit)
+
+  // Costs are whole numbers, so if the search gave up, every way costs at least 1 over its limit.
+  proof searches.no_way_is_cheaper(
+    search,
+    venue,
+    plan,
+    rents,
+    at,
+    at + 1,
+    cost else (offer_limit + 1),
+  )
   proof plans.rents_rise(venue, plan, rents, at + 1, at, venue.stops[at].next)
   if cost is not none {
     proof searches.cost_is_given_up(search, venue, rents, at, search.visits.size - 1)
@@ -76,14 +96,16 @@ fn offer(venue: Venue, at: Size, edit plan: Plan, edit rents: [Gain], edit searc
     proof earlier_stops_stay(search, venue, old plan, plan, at)
   }
 
-  raise_rents(search, cost else 0, edit rents)
+  // A search visits every position that's cheaper than its answer, or than its limit if it gave up.
+  raise_rents(search, cost else offer_limit, edit rents)
 }
 
 // Makes each move that the search found cost 0, so that undoing it later won't cost less than 0.
+// `cap` is the cost at which the search stopped.
 fn raise_rents(search: Search, cap: Total, edit rents: [Gain]) {
   proved require search.is_indexed(), search.slots.size == rents.size
-  proved require every visit in search.visits { -(1 << 63) <= visit.cost <= cap <= 0 }
-  proved require every rent in rents { rent <= 1 << 118 }
+  proved require every visit in search.visits { -max_rise <= visit.cost <= cap <= 0 }
+  proved require every rent in rents { rent <= max_rent }
   claim every at, rent in rents { rent == (old rents)[at] + search.saving(cap, at) }
 
   for slot, visit in search.visits {

@@ -8,8 +8,8 @@ import ./timeline { Item, clash, is_in_time_order, is_sound }
 // A sum of values. It's wide enough that no list of items can overflow it.
 pub type Total = i128
 
-// What some stops gain, which is at most 2^56 Ints. The range shows that adding a few can't
-// overflow.
+// What some stops gain, which is a sum of fewer than 2^56 Ints. The range shows that adding a few
+// can't overflow.
 pub type Gain = Total where -(1 << 119) <= it <= 1 << 119
 
 // With one room, a stop is barred if taking it would jump over a required one.
