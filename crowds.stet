@@ -8,6 +8,7 @@ part lemmas/crowds
 
 import ./clashes
 import ./rows { Stop, leads_forward, required }
+import ./sieves { Sieve }
 import ./timeline { Item }
 
 // Returns how many of the taken stops cover each position.
@@ -67,68 +68,46 @@ pub fn blockers(stops: [Stop], is_taken: [Bool], rooms: Int) -> List<List<Size>>
     is_taken[at] or are_blocking(stops, is_taken, rooms, at, blocking)
   }
 
+  // Each stop is cut off after the last of its positions where every room is in use. A loser is
+  // then blocked by just the taken stops that it still overlaps.
   ends = busy_ends(stops, is_taken, rooms - 1)
-  next_blocker = next_marked(List.filled_by(stops.size, at => is_taken[at] and at < ends[at]))
-  var found = List<List<Size>>(), earlier = List<Size>()
+  candidates = Sieve(List.filled_by(stops.size, at => is_taken[at] and at < ends[at]))
+  var found = List<List<Size>>(), sweep = Sweep { position: 0, ongoing: [] }
   for at, end in ends {
-    invariant found.size == at
+    invariant found.size == at and sweep.position <= at and sweep.is_for(candidates, ends)
     invariant every k, each in found {
       is_taken[k] or are_blocking(stops, is_taken, rooms, k, each)
     }
 
-    invariant is_rising(earlier) and every other in earlier { other < at and is_taken[other] }
-    invariant every other in 0..at {
-      if is_taken[other] and at < ends[other] { earlier.has(other) }
-    }
-
-    if is_taken[at] {
-      earlier.push(at)
+    is_blocked = not is_taken[at] and at < end
+    if not is_blocked {
       found.push([])
       continue
     }
 
-    // Only a stop that's blocked looks at any others, and then it goes straight to its blockers.
-    if at < end { earlier.retain(other => at < ends[other]) }
-    var blocking: List<Size> = if at < end { earlier } else { [] }
-    var later = next_blocker[at]
-
-    // There are no more blockers than positions, and `stet add` can see that a `for` ends.
-    for passed in at..end {
-      invariant passed <= later <= stops.size
-        and (later == stops.size or (is_taken[later] and later < ends[later]))
-      invariant is_rising(blocking) and every other in blocking { other < min(later, end) }
-      invariant every other in 0..later {
-        blocking.has(other) == (is_taken[other] and max(at, other) < min(end, ends[other]))
-      }
-
-      if later >= end { break }
-      blocking.push(later)
-      later = next_blocker[later + 1]
-    }
-
-    proof ends_give_blocking(stops, is_taken, rooms, ends, at, blocking)
-    found.push(blocking)
+    sweep.move_to(at, candidates, ends)
+    began_before = sweep.ongoing
+    begin_during = candidates.kept_between(at, end)
+    found.push(began_before + begin_during)
+    proof ends_give_blocking(stops, is_taken, rooms, ends, at, found[at])
   }
 
   found
 }
 
-// Returns the first marked position from each one on, including the end. If there's none, that's
-// the end.
-fn next_marked(is_marked: [Bool]) -> List<Size> {
-  claim result.size == is_marked.size + 1
-  claim every at, next in result {
-    at <= next <= is_marked.size
-      and (next == is_marked.size or is_marked[next])
-      and every skipped in at..next { not is_marked[skipped] }
-  }
+// `ongoing` has the candidates that began before `position` and haven't ended by then, in order.
+type Sweep { position: Size, ongoing: List<Size> }
 
-  var found = List<Size>.filled(is_marked.size + 1, is_marked.size)
-  for at, marked in reverse is_marked {
-    found[at] = if marked { at } else { found[at + 1] }
-  }
+// Each candidate that this looks at is either dropped for good or blocks the stop at `position`, so
+// all the moves take time in proportion to the stops and their blockers.
+fn Sweep.move_to(edit self, position: Size, candidates: Sieve, ends: [Size]) {
+  proved require candidates.is_sound(), candidates.is_kept.size == ends.size
+  proved require @is_for(candidates, ends), @position <= position <= ends.size
+  claim @position == position and @is_for(candidates, ends)
 
-  found
+  @ongoing.extend(candidates.kept_between(@position, position))
+  @ongoing.retain(other => position < ends[other])
+  @position = position
 }
 
 // A position is busy if more than `most` of the taken stops cover it. Returns where each stop would

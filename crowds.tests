@@ -24,3 +24,9 @@ test "a clash between two crowds doesn't join them, unless it's in a crowd too" 
   expect required_groups(stops, 2) == [[0, 1, 2], [3, 4, 5]]
   expect required_groups(stops, 3) == []
 }
+
+test "blockers that began before a stop come first, and those that have ended are left out" {
+  stops = row([(3, 1), (6, 1), (3, 1), (6, 1), (6, 1), (6, 1)])
+  found = blockers(stops, [true, true, false, false, true, false], 2)
+  expect found == [[], [], [0, 1], [1, 4], [], [1, 4]]
+}

@@ -18,6 +18,18 @@ pub fn Sieve.new(take is_kept: List<Bool>) -> Sieve {
   Sieve { is_kept, kept, ranks }
 }
 
+// Returns the kept positions from `from` up to, but not including, `to`.
+pub fn Sieve.kept_between(self, from: Size, to: Size) -> [Size] {
+  proved require @is_sound(), from <= to <= @is_kept.size
+  claim every at in result { from <= at < to and @is_kept[at] }
+  claim every at in from..to { result.has(at) == @is_kept[at] }
+  claim every j in 0..result.size {
+    every i in 0..j { result[i] < result[j] }
+  }
+
+  @kept[@ranks[from]..@ranks[to]]
+}
+
 // The claims above are written in terms of this definition.
 
 // Whether `kept` lists the positions that `is_kept` marks, and `ranks` counts those before each

@@ -67,6 +67,15 @@ spec fn are_busy_ends(stops: [Stop], is_taken: [Bool], most: Int, ends: [Size]) 
   }
 }
 
+spec fn Sweep.is_for(self, candidates: Sieve, ends: [Size]) -> Bool {
+  @position <= ends.size
+    and is_rising(@ongoing)
+    and (every other in @ongoing { other < @position })
+    and every other in 0..@position {
+      @ongoing.has(other) == (takes(candidates.is_kept, other) and @position < ends[other])
+    }
+}
+
 proof fn ends_give_blocking(
   stops: [Stop],
   is_taken: [Bool],
