@@ -1,12 +1,14 @@
 # bestspans
 
-A Stet package that chooses the most valuable set of spans that don't clash, such as phrases marked in a text or bookings for a hall. You can require some items, ask for a gap between picks, fill several rooms at once, and say which room an item prefers. For every item that loses, it lists the picks in its way, and says how much more it would need to be worth.
+This Stet package chooses the most valuable set of spans that don't clash, such as phrases marked in a text or bookings for a hall. You can require some items, ask for a gap between them, fill several rooms at once, and say which room an item prefers. For every item that loses, it lists the chosen items in its way, and says how much more it would need to be worth.
 
-## Using it
+## Getting started
 
-Add the package to your project, where DIR is this folder:
+Run this in your project, where DIR is the folder that holds this package. If you have no project yet, `stet new . tool empty` makes one in an empty folder.
 
     stet add DIR local/bestspans
+
+This program chooses among three phrases that overlap. Save it as src/main.stet, and run `stet run src/main.stet`:
 
 ```stet
 import local/bestspans { Item, choose }
@@ -39,11 +41,54 @@ That prints:
     keep Times Square
     New York Times would win with 3 more against New York and Times Square
 
-[demo/main.stet](demo/main.stet) books a hall, with a turnaround time and a required booking.
+For a longer example, run `stet run demo/main.stet` in this folder. [That program](demo/main.stet) books a hall, with a turnaround time and a required booking.
+
+## What you pass in
+
+The call is `choose(items, gap: 0, rooms: 1)`, and each item is an `Item { start, end, value, is_required: false, preferred_room: none }`. You can leave out anything that's shown with a default. Starts, ends, values and preferred rooms can be any Int.
+
+An item's *span* runs from its start up to, but not including, its end. Two items *clash* unless one ends at least `gap` before the other starts, so with no gap they may touch. A span may be empty, and still clashes with one that it's strictly inside.
+
+Rooms are alike, and are numbered from 0. A set of items *fits* if each can be given one room for its whole span, with no clash inside any room. With one room, a set fits if none of its items clash.
+
+## What you get back
+
+The *picks* are the most valuable set that fits and has every required item. Each other item is a *loser*. The result names an item by its index in your list, and lists items in *time order*, which is by start, then by end, and then by index.
+
+A loser's *blockers* are the picks in its way. With one room, those are the picks that clash with it. In general, they're the picks that are in some crowd made of it and picks. A *crowd* is a set of items that all clash with one another, and that has one item more than there are rooms.
+
+| In the result | What it is |
+|-|-|
+| `choice.picks` | It lists the picks, in time order. |
+| `choice.rooms` | It has the room of each pick, so `picks[at]` is in `rooms[at]`. They're given out by the rule under [Preferred rooms](#preferred-rooms). A `Room` is an Int from 0 up, and can be too large for a `Size`. |
+| `choice.total` | It's what the picks are worth. Totals and losses are i128s, so they can't overflow. |
+| `choice.rejected` | It has a `Rejection` for each loser, in time order. |
+| `rejection.item` | It's the loser's index. |
+| `rejection.blockers()` | It lists the loser's blockers, in time order. |
+| `rejection.loss` | It's how far the total would fall if the loser were required, with every pick free to change room. With that much more value the loser would tie, and with any more it would win, if no other item changed. It's `none` if the loser and the required items don't fit together. |
+
+An item worth less than 0 is only picked if it's required, and may be rejected with no blockers.
+
+If two sets tie, the one with the earliest item that they don't share wins, going by time order. So an item worth 0 is picked if it fits.
+
+**Listing the same requests in another order can change who wins a tie,** since of two with the same start and end, the one that's listed first counts as the earlier. So list them in a fixed order, such as by when they were made.
+
+## When it fails
+
+`choose` fails with a `Problem` if its input has one of these faults. You can match on a problem, or print it as a message.
+
+| It fails with | When |
+|-|-|
+| `:negative_gap` | The gap is less than 0. |
+| `:no_rooms` | There's less than 1 room. |
+| `:ends_before_start(index)` | That item's end is less than its start. |
+| `:required_clash(groups)` | The required items don't fit. It names each one that's in a crowd of required items. Those that share such a crowd, directly or through others, share a group, as in `[[1, 4], [5, 0]]`. |
+
+If there are several faults, the first in this table is reported. Of several backward spans, it's the first in your list.
 
 ## Several rooms
 
-Say how many rooms there are, and each pick is given one:
+Say how many rooms there are, and each pick is given one. Unless items prefer rooms, it's the lowest in which the pick clashes with no earlier one:
 
 ```stet
 import local/bestspans { Item, choose }
@@ -156,40 +201,11 @@ If the choir only preferred its room, chess would win the tie, and the choir wou
 
 Being required keeps a booking, but not always its room. If each prefers the room that it was given, then with the same times, gap and rooms, nobody is moved unless something is picked that wasn't before. A new pick can take a room that a later booking prefers, if it prefers that room too, or if every free room is wanted. Moving that booking may then move others.
 
-**Listing the same requests in another order can change who wins a tie,** since of two with the same start and end, the one that's listed first counts as the earlier. So list them in a fixed order, such as by when they were made.
-
-## The call
-
-`choose(items, gap: 0, rooms: 1)` takes a list of `Item { start, end, value, is_required: false, preferred_room: none }`. Starts, ends, values and preferred rooms can be any Int. Results name an item by its index in your list.
-
-A span doesn't include its end. Two items clash unless one ends at least `gap` before the other starts, so with no gap they may touch. A span may be empty, and still clashes with one that it's strictly inside. *Time order* is by start, then by end, and then by index.
-
-Rooms are alike, and are numbered from 0. A pick keeps one room for its whole span. A set *fits* if its items can be given rooms with no clash inside any room. A *crowd* is a set of items that all clash with one another, and that has one item more than there are rooms. With one room, that's any two that clash.
-
-| In the result | What it is |
-|-|-|
-| `choice.picks` | The most valuable set that fits and has every required item, in time order. |
-| `choice.rooms` | The room of each pick, so `picks[at]` is in `rooms[at]`. They're given out by the rule under [Preferred rooms](#preferred-rooms). A `Room` is an Int from 0 up, and can be too large for a `Size`. |
-| `choice.total` | What the picks are worth. Totals and losses are i128s, so they can't overflow. |
-| `choice.rejected` | A `Rejection` for each other item, in time order. |
-| `rejection.item` | The item's index. |
-| `rejection.blockers()` | The picks that are in some crowd made of it and picks, in time order. With one room, those are the picks that clash with it. |
-| `rejection.loss` | How far the total would fall if it were required, with every pick free to change room. With that much more value it would tie, and with any more it would win, if no other item changed. It's `none` if the item and the required ones don't fit together. |
-
-If two sets tie, the one with the earliest item that they don't share wins. That's by time order, so it can depend on the order of your list. It also means that an item worth 0 is picked if it fits. An item worth less than 0 is only picked if it's required, and may be rejected with no blockers.
-
-| It fails with | When |
-|-|-|
-| `:negative_gap` | The gap is less than 0. |
-| `:no_rooms` | There's less than 1 room. |
-| `:ends_before_start(index)` | That item's end is less than its start. |
-| `:required_clash(groups)` | The required items don't fit. It names each one that's in a crowd of required items. Those that share such a crowd, directly or through others, share a group, as in `[[1, 4], [5, 0]]`. |
-
-If there are several faults, the first in this table is reported. Of several backward spans, it's the first in your list.
+Keep the requests in the same order each time, since their order can settle a tie.
 
 ## Time and memory
 
-With one room, a call takes O(n log n) time and O(n) memory for n items, however many overlap. A million items take about a second.
+With one room, a call takes O(n log n) time and O(n) memory for n items, however many overlap. A million items take about a second, and 130 to 160 MB, counting the list itself.
 
 With several rooms, the list is split into *parts* that don't clash with one another, counting the gap, such as the days of a venue that closes at night. A call takes O(n log n) time, plus the time to list the blockers, plus O(m² log m) for each part whose m items don't all fit. A request that doesn't fit with the required items is left out first, so it doesn't add to a part or join two.
 
@@ -204,13 +220,13 @@ These times include every loss and every list of blockers:
 
 It takes little to make a list of that last kind. One loser among many items at once does, and so does one item that spans all the days, even if it's required.
 
-Memory is then O(n) plus the lists of blockers, which are all kept. It's about 16 MB for the 40,000 requests in that last row, and 200 MB for a million items at once. The lists can grow to O(n²) if long items lose: 2,500 losers with 2,500 blockers each take about 120 MB.
+With several rooms, memory is O(n) plus the lists of blockers, which are all kept. It's about 16 MB for the 40,000 requests in the table's last row, and 200 MB for a million items at once. The lists can grow to O(n²) if long items lose: 2,500 losers with 2,500 blockers each take about 120 MB.
 
 The bounds hold with preferences or without. None grows with the number of rooms or a preferred room's number, and rooms beyond the number of items cost nothing.
 
 ## What's proved
 
-These are proved for every input and every number of rooms, given that the standard library keeps its own claims. The claims are on `choose` in [bestspans.stet](bestspans.stet), and in [proved.stet](proved.stet).
+These are proved for every input and every number of rooms, given that the standard library keeps its own claims. The claims are on `choose` in [bestspans.stet](bestspans.stet), and in [proved.stet](proved.stet). They're written in the terms of [definitions.stet](definitions.stet), which your own claims can use too.
 
 - The picks include every required item, and are in time order.
 - Every pick has one of the rooms, and no room is ever double-booked, counting the gap.
@@ -234,9 +250,15 @@ The proofs stop at what `choose` returns. They say nothing of time or memory, or
 
 ## What's only tested
 
-- The messages: their wording, and that the one for a clash leaves out no item.
-- Speed: [test/large.stet](test/large.stet) runs a million items for one room in five shapes, and 5,000 for several rooms in four, and fails if one takes over 30 seconds. It allows 10 seconds for the year of separate days, the 40,000 refusals and the 40,000 items at once.
-- How time grows: [test/growth.stet](test/growth.stet) draws lists for the first three rows of the table of times, and fails if one takes over five times as long as easier work of the same size. The times above were measured by hand, and so was memory, at 130 to 170 MB for a million items in one room, counting the list itself.
-- The examples above, that `stet add` has no guard or loop to warn of, and that a program that `must not panic` can call `choose`: [test/newcomer.sh](test/newcomer.sh) tries those in a new project.
+- The failures' messages are tested, both for their wording and to see that the one for a clash leaves out no item.
+- Speed is tested by [test/large.stet](test/large.stet). It runs a million items for one room in five shapes, and 5,000 for several rooms in four, and fails if one takes over 30 seconds. It allows 10 seconds for the year of separate days, the 40,000 refusals and the 40,000 items at once.
+- How time grows is tested by [test/growth.stet](test/growth.stet). It draws lists for the first three rows of the table of times, and fails if one takes over five times as long as easier work of the same size.
+- Every example on this page is run in a new project by [test/newcomer.sh](test/newcomer.sh). It also checks that `stet add` has no guard or loop to warn of, and that a program that `must not panic` can call `choose`.
+
+The times and the amounts of memory on this page were measured by hand.
 
 The tests also compare `choose` with a model that tries every subset and every way to give out up to three rooms, and shares no code with it or its claims.
+
+## Working on it
+
+To check a change, run `stet prove --thorough` and then `stet test --thorough --scripts`. [AGENTS.md](AGENTS.md) says where things are, and [NOTES.md](NOTES.md) has the rules that must always hold.
