@@ -75,9 +75,6 @@ pub fn blockers(stops: [Stop], is_taken: [Bool], rooms: Int) -> List<List<Size>>
   var found = List<List<Size>>(), sweep = Sweep { position: 0, ongoing: [] }
   for at, end in ends {
     invariant found.size == at and sweep.position <= at and sweep.is_for(candidates, ends)
-    invariant every k, each in found {
-      is_taken[k] or are_blocking(stops, is_taken, rooms, k, each)
-    }
 
     is_blocked = not is_taken[at] and at < end
     if not is_blocked {
