@@ -119,6 +119,12 @@ pub proof fn an_item_that_fits_is_picked(items: [Item], gap: Int, at: Size, room
 
   if choose(items, gap, rooms) returns choice and choice.rejected.get(at) is some(loser) {
     if loser.blockers().is_empty() {
+      // These are why it could be added to the picks. Without them, the proof takes a long search.
+      prove not choice.picks.has(loser.item)
+      prove every pick in choice.picks {
+        not blocks(items, gap, choice.picks, loser.item, pick, rooms)
+      }
+
       left_out_is_a_cost(items, gap, Selection { set: choice.picks }, loser.item, rooms)
     }
   }
