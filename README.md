@@ -220,7 +220,7 @@ These times include every loss and every list of blockers:
 
 It takes little to make a list of that last kind. One loser among many items at once does, and so does one item that spans all the days, even if it's required.
 
-With several rooms, memory is O(n) plus the lists of blockers, which are all kept. It's about 16 MB for the 40,000 requests in the table's last row, and 200 MB for a million items at once. The lists can grow to O(n²) if long items lose: 2,500 losers with 2,500 blockers each take about 120 MB.
+With several rooms, memory is O(n) plus the lists of blockers, which are all kept. It's about 16 MB for the 40,000 requests in the table's last row, and 200 MB for a million items at once. The lists can grow to O(n²) if long items lose: 2,500 losers with 2,500 blockers each take about 100 MB.
 
 The bounds hold with preferences or without. None grows with the number of rooms or a preferred room's number, and rooms beyond the number of items cost nothing.
 
